@@ -13,6 +13,12 @@ pub fn Street.minutes(self) -> Int {
   @meters.ceil_div(@surface.pace)
 }
 
+pub fn Street.touches(self, address: Address) -> Bool { @from == address or @to == address }
+
+pub fn Street.other_end(self, end: Address) -> Address {
+  if end == @from { @to } else { @from }
+}
+
 // The streets inside a neighborhood are in fair repair, while those between two are neglected. So
 // one well-chosen stretch of paving can open a whole neighborhood.
 pub fn lay_streets(seed: Int) -> List<Street> {
