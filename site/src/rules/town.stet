@@ -50,3 +50,8 @@ pub table Shop | label: Str | home: Address {
 }
 
 pub const rivals: List<Shop> = [:bruno, :odile]
+
+// Weddings are held everywhere but at the bakeries.
+pub const venues: List<Address> = Address.all.filter(address => shop_at(address) is none)
+
+pub fn shop_at(address: Address) -> Shop? { Shop.all.first_where(shop => shop.home == address) }

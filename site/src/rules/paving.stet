@@ -1,0 +1,99 @@
+// What paving a street does for each shop, what it costs, and who pays.
+import ./bakeries { Bakery, Pounds }
+import ./carts { Cart, Tiers }
+import ./reach { Trip, arrives_whole, is_possible, reach_from }
+import ./routes { Route, leads }
+import ./streets { Street }
+import ./town { Address, venues }
+
+// A rival will pay this much for each venue where paving lets them deliver a taller cake.
+const worth_of_a_venue = 25
+
+pub fn with_paved(streets: [Street], id: Int) -> List<Street> {
+  require 0 <= id < streets.size
+  claim is_as_smooth(result, streets)
+
+  var paved: List<Street> = streets
+  paved[id].surface = :paved
+  paved
+}
+
+// Paving costs a pound a meter, and more the further up the hill the stone has to be hauled.
+pub fn paving_price(street: Street) -> Pounds {
+  claim result > 0
+
+  height = 700 - min(street.from.y, street.to.y)
+  street.meters + height / 20 * 10
+}
+
+// The venues where paving this street would let the shop deliver a taller cake.
+pub fn gains(streets: [Street], id: Int, bakery: Bakery) -> List<Address> {
+  require 0 <= id < streets.size
+
+  before = bakery.reach(streets)
+  after = bakery.reach(with_paved(streets, id))
+  venues.filter(venue => after.at(venue) > before.at(venue))
+}
+
+// After this paving, there's a cake that the shop can deliver somewhere and couldn't before.
+pub spec fn extends_reach(streets: [Street], id: Int, bakery: Bakery) -> Bool {
+  0 <= id < streets.size and any venue: Address {
+    bakery.reach(with_paved(streets, id)).at(venue) > bakery.reach(streets).at(venue)
+  }
+}
+
+// What a rival agrees to put toward a street that the player paves.
+pub fn rival_share(streets: [Street], id: Int, rival: Bakery) -> Pounds {
+  require 0 <= id < streets.size
+  claim if result > 0 { extends_reach(streets, id, rival) }
+  claim result <= rival.purse and 3 * result <= paving_price(streets[id])
+
+  worth = gains(streets, id, rival).size * worth_of_a_venue
+  min(worth, min(paving_price(streets[id]) / 3, rival.purse))
+}
+
+// These are the same streets, and none has become rougher.
+pub spec fn is_as_smooth(after: [Street], before: [Street]) -> Bool {
+  after.size == before.size and every id in 0..before.size {
+    after[id].from == before[id].from
+      and after[id].to == before[id].to
+      and after[id].surface.tiers >= before[id].surface.tiers
+  }
+}
+
+pub proof fn paving_never_reduces_reach(streets: [Street], id: Int, bakery: Bakery, end: Address) {
+  require 0 <= id < streets.size
+  claim bakery.reach(with_paved(streets, id)).at(end) >= bakery.reach(streets).at(end)
+
+  limit = bakery.reach(streets).at(end)
+  if limit > 0 {
+    stays_possible(with_paved(streets, id), streets, bakery.trip(limit, end), bakery.cart)
+  }
+}
+
+// A trip that was possible still is, after any paving and any upgrade to the cart.
+pub proof fn stays_possible(after: [Street], before: [Street], trip: Trip, cart: Cart) {
+  require is_as_smooth(after, before) and cart.extra_tiers() >= trip.cart.extra_tiers()
+  claim if is_possible(before, trip) { is_possible(after, Trip { ..trip, cart }) }
+
+  prove every route: Route {
+    if arrives_whole(before, trip, route) { arrives_whole(after, Trip { ..trip, cart }, route) }
+  } by {
+    still_leads(after, before, route, trip.start, trip.end)
+  }
+}
+
+proof fn still_leads(
+  after: [Street],
+  before: [Street],
+  route: [Int],
+  start: Address,
+  end: Address,
+) {
+  require is_as_smooth(after, before)
+  claim leads(after, route, start, end) == leads(before, route, start, end)
+
+  if route.last() is some(last) and before.get(last) is some(street) {
+    still_leads(after, before, route[..route.size - 1], start, street.other_end(end))
+  }
+}
