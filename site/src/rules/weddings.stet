@@ -1,0 +1,81 @@
+// The weddings that are announced each week, and what their cakes are worth.
+import random
+import ./bakeries { Pounds }
+import ./carts { Tiers, most_tiers }
+import ./town { Address, venues }
+
+pub const last_week = 12
+const weddings_a_week = 5
+
+pub type Week = Int where 1 <= it <= last_week
+
+// A booking is a contract, so its fee stays as it was agreed.
+pub data Booking { tiers: Tiers, fee: Pounds }
+
+// `wish` is the tallest cake that the couple will pay for.
+pub data Wedding {
+  couple: Text,
+  key venue: Address,
+  wish: Tiers,
+  is_grand: Bool = false,
+  booking: Booking? = none,
+}
+
+// The season ends with this wedding, where nothing under seven tiers will do.
+pub const grand_wedding = Wedding {
+  couple: "The Countess & Lord Fig",
+  venue: :castle,
+  wish: most_tiers,
+  is_grand: true,
+}
+
+pub const grand_fee = 4000
+
+pub table list_price(tiers: Tiers) -> Pounds {
+  1    => 30
+  2    => 60
+  3    => 120
+  4    => 200
+  5    => 320
+  6    => 520
+  else => 1000
+}
+
+// A couple haggles a quarter off if another shop could bring a cake as tall.
+pub fn Wedding.fee(self, tiers: Tiers, is_matched: Bool) -> Pounds {
+  full = if @is_grand {
+    grand_fee
+  } else {
+    list_price(tiers) * @venue.neighborhood.generosity / 100
+  }
+
+  if is_matched { full * 3 / 4 } else { full }
+}
+
+// The cake that a shop would offer, given its tier limit at the venue.
+pub fn Wedding.offer(self, limit: Int) -> Tiers? {
+  if @is_grand and limit < @wish { return none }
+  Tiers.of(min(limit, @wish))
+}
+
+// No two of a week's weddings share a venue. Couples want taller cakes as the season goes on.
+pub fn announce(seed: Int, week: Week) -> List<Wedding> {
+  claim every wedding in result { wedding.booking is none }
+
+  var rng = random.stream(seed, week)
+  var weddings: List<Wedding> = if week == last_week { [grand_wedding] } else { [] }
+  free_venues = venues.filter(venue => weddings.all(wedding => wedding.venue != venue))
+  names = rng.sample(first_names, 2 * weddings_a_week)
+  for index, venue in rng.sample(free_venues, weddings_a_week - weddings.size) {
+    couple = "{names[2 * index]} & {names[2 * index + 1]}"
+    weddings.push(Wedding { couple, venue, wish: min(3 + week / 4 + rng.below(4), most_tiers) })
+  }
+
+  weddings
+}
+
+const first_names: List<Text> = [
+  "Ada", "Amir", "Basil", "Bea", "Cleo", "Cosmo", "Dara", "Edith", "Elio", "Fern", "Felix", "Greta",
+  "Gus", "Hana", "Hugo", "Ines", "Ivo", "Jude", "Juno", "Kit", "Lena", "Luca", "Mabel", "Milo",
+  "Nell", "Noor", "Olive", "Otto", "Pearl", "Rafa", "Rosa", "Sami", "Tess", "Theo", "Vera", "Wren",
+]
