@@ -3,6 +3,8 @@ import ./reach { Reach, Trip, reach_from }
 import ./streets { Street }
 import ./town { Address, Shop }
 
+pub const cakes_a_week = 2
+
 pub type Pounds = Int where it >= 0
 
 // `takings` is all that the shop has earned this season, which spending doesn't reduce.

@@ -15,15 +15,15 @@ pub table Surface | label: Str   | tiers: Tiers | pace: Int {
 
 pub table Springs | label: Str     | extra_tiers: Int | price: Int {
   bare_axle       | "Bare axle"    | 0                | 0
-  leaf            | "Leaf springs" | 1                | 900
-  coil            | "Coil springs" | 2                | 2800
+  leaf            | "Leaf springs" | 1                | 1400
+  coil            | "Coil springs" | 2                | 5000
 }
 
 // `cut` is the percentage of each fee that the driver keeps.
 pub table Driver | label: Str          | extra_tiers: Int | price: Int | cut: Int {
   pip            | "Cousin Pip"        | 0                | 0          | 0
-  marta          | "Careful Marta"     | 1                | 400        | 10
-  anselm         | "Anselm the Serene" | 2                | 1500       | 20
+  marta          | "Careful Marta"     | 1                | 600        | 10
+  anselm         | "Anselm the Serene" | 2                | 3000       | 20
 }
 
 pub fn Springs.next(self) -> Springs? { Springs.all.get(Int(self) + 1) }

@@ -7,8 +7,8 @@ test "springs and drivers each add tiers, up to seven" {
 }
 
 test "upgrades come one at a time, and run out" {
-  expect Cart {}.upgraded(:springs) == some((Cart { springs: :leaf }, 900))
-  expect Cart {}.upgraded(:driver) == some((Cart { driver: :marta }, 400))
+  expect Cart {}.upgraded(:springs) == some((Cart { springs: :leaf }, 1400))
+  expect Cart {}.upgraded(:driver) == some((Cart { driver: :marta }, 600))
   expect Cart { springs: :coil }.upgraded(:springs) is none
   expect Cart { driver: :anselm }.upgraded(:driver) is none
 }

@@ -1,28 +1,31 @@
 // One season's game, and everything that the player can do in it.
-import ./bakeries { Bakery, Pounds }
+import ./bakeries { Bakery, Pounds, cakes_a_week }
 import ./carts { Tiers, Upgrade }
+import ./deliveries { Delivery, deliver, earnings_of, is_well_driven, rival_delivery }
 import ./paving {
   extends_reach, is_as_smooth, paving_price, rival_share, stays_possible, with_paved,
 }
 import ./quotes { Survey }
 import ./reach { is_possible }
+import ./rivals { Investment, invest }
 import ./streets { Street, lay_streets }
 import ./town { Address, Shop }
-import ./weddings { Wedding, Week, announce }
+import ./weddings { Wedding, Week, announce, last_week }
 
-// The player's oven bakes this many tiers a week.
-pub const oven_tiers = 12
 const starting_purse = 350
 
 pub type Game {
   pub readonly seed: Int,
   pub readonly week: Week = 1,
+  pub readonly is_over: Bool = false,
   pub readonly streets: List<Street>,
   pub readonly weddings: List<Wedding> = [],
   pub readonly you: Bakery = Bakery { shop: :you, purse: starting_purse },
   pub readonly bruno: Bakery = Bakery { shop: :bruno, purse: starting_purse },
   pub readonly odile: Bakery = Bakery { shop: :odile, purse: starting_purse },
 }
+  claim @you.shop == :you and @bruno.shop == :bruno and @odile.shop == :odile
+  claim @weddings.count(wedding => wedding.booking is not none) <= cakes_a_week
   // Whatever happens after a cake is booked, there's still a way to get it there whole.
   claim can_honor(@weddings, @streets, @you)
 
@@ -35,22 +38,7 @@ pub spec fn can_honor(weddings: [Wedding], streets: [Street], bakery: Bakery) ->
 }
 
 pub fn Game.new(seed: Int) -> Game {
-  var game = Game { seed, streets: lay_streets(seed) }
-  game.announce_weddings()
-  game
-}
-
-// If the rivals would win every wedding, the last couple settles for what the player can bring.
-// So there's always some way to earn.
-fn Game.announce_weddings(edit self) {
-  survey = @survey()
-  var weddings = announce(@seed, @week)
-  if not weddings.any(wedding => survey.can_win(wedding)) and weddings.pop() is some(last) {
-    wish = Tiers.of(survey.you.at(last.venue)) else panic("a venue has no street to it")
-    weddings.push(Wedding { ..last, wish })
-  }
-
-  @weddings = weddings
+  Game { seed, streets: lay_streets(seed), weddings: announce(seed, 1) }
 }
 
 pub fn Game.bakery(self, shop: Shop) -> Bakery {
@@ -65,11 +53,11 @@ pub fn Game.survey(self) -> Survey {
   Survey { you: @you.reach(@streets), bruno: @bruno.reach(@streets), odile: @odile.reach(@streets) }
 }
 
-pub fn Game.tiers_booked(self) -> Int { @weddings.sum(wedding => wedding.booking?.tiers else 0) }
+pub fn Game.cakes_booked(self) -> Int { @weddings.count(wedding => wedding.booking is not none) }
 
-// A new booking replaces the wedding's old one, so that one's tiers count as free.
-pub fn Game.oven_room(self, wedding: Wedding) -> Int {
-  oven_tiers - @tiers_booked() + (wedding.booking?.tiers else 0)
+// A wedding that's already booked can change its cake, even when the oven is full.
+pub fn Game.has_room_for(self, wedding: Wedding) -> Bool {
+  wedding.booking is not none or @cakes_booked() < cakes_a_week
 }
 
 pub fn Game.book(edit self, venue: Address, tiers: Tiers) -> Bool {
@@ -77,7 +65,7 @@ pub fn Game.book(edit self, venue: Address, tiers: Tiers) -> Bool {
 
   at = @weddings.find_where(wedding => wedding.venue == venue) else return false
   booking = @survey().quote(@weddings[at], tiers) else return false
-  if tiers > @oven_room(@weddings[at]) { return false }
+  if not @has_room_for(@weddings[at]) { return false }
   @weddings[at].booking = booking
   true
 }
@@ -124,6 +112,62 @@ pub fn Game.buy(edit self, upgrade: Upgrade) -> Bool {
   is_bought = @you.buy(upgrade)
   proof still_honored(@weddings, @streets, @streets, @you, old @you)
   is_bought
+}
+
+// The deliveries that would be made if the week ended now.
+pub fn Game.deliveries(self) -> List<Delivery> {
+  claim every wedding in @weddings { is_kept(wedding, result) }
+  claim every delivery in result { is_well_driven(delivery, @streets, @bakery(delivery.shop)) }
+
+  var deliveries = List<Delivery>()
+  for wedding in @weddings {
+    if wedding.booking is some(booking) {
+      deliveries.push(deliver(@streets, @you, wedding, booking))
+    } else if rival_delivery(@streets, @bruno, @odile, wedding, deliveries) is some(delivery) {
+      deliveries.push(delivery)
+    }
+  }
+
+  deliveries
+}
+
+// If the wedding is booked, the player delivers just the cake that was agreed, for the agreed fee.
+pub spec fn is_kept(wedding: Wedding, deliveries: [Delivery]) -> Bool {
+  if wedding.booking is some(booking) {
+    any made in deliveries {
+      made.shop == :you
+        and made.wedding == wedding
+        and made.tiers == booking.tiers
+        and made.fee == booking.fee
+    }
+  }
+}
+
+pub data Report { deliveries: List<Delivery>, investments: List<(Shop, Investment)> = [] }
+
+pub fn Game.end_week(edit self) -> Report {
+  claim every wedding in old @weddings { is_kept(wedding, result.deliveries) }
+  claim every delivery in result.deliveries {
+    is_well_driven(delivery, old @streets, (old self).bakery(delivery.shop))
+  }
+
+  claim is_as_smooth(@streets, old @streets)
+
+  var report = Report { deliveries: @deliveries() }
+  @weddings = []
+  @you.earn(earnings_of(:you, report.deliveries))
+  @bruno.earn(earnings_of(:bruno, report.deliveries))
+  @odile.earn(earnings_of(:odile, report.deliveries))
+  if @week == last_week {
+    @is_over = true
+    return report
+  }
+
+  if invest(edit @streets, edit @bruno) is some(made) { report.investments.push((:bruno, made)) }
+  if invest(edit @streets, edit @odile) is some(made) { report.investments.push((:odile, made)) }
+  @week += 1
+  @weddings = announce(@seed, @week)
+  report
 }
 
 proof fn still_honored(

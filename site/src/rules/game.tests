@@ -19,16 +19,16 @@ test "a cake over the limit can be booked once the way is paved" {
   var game = plain_game(:cobbles)
   expect not game.book(:market, 3)
   expect game.pave(game.id_of("Pudding Lane"))
-  expect game.you.purse == 1000 - 320
+  expect game.you.purse == 1000 - 190
   expect not game.book(:market, 7)
   expect game.book(:market, 6)
 }
 
-test "the oven holds twelve tiers, and a changed booking frees its own" {
+test "the oven bakes two cakes, and either can still be changed" {
   var game = plain_game(:paved)
   expect game.book(:market, 6) and game.book(:fish_hall, 6)
   expect not game.book(:dairy, 6)
-  expect game.book(:market, 6)
+  expect game.book(:market, 5)
   expect game.cancel(:market) and not game.cancel(:market)
   expect game.book(:dairy, 6)
 }
@@ -36,11 +36,11 @@ test "the oven holds twelve tiers, and a changed booking frees its own" {
 test "a rival who gains pays part of the bill" {
   var game = plain_game(:cobbles)
   expect game.pave(game.id_of("Tar Alley"))
-  expect (game.you.purse, game.bruno.purse, game.odile.purse) == (1000 - 345, 350 - 25, 350)
+  expect (game.you.purse, game.bruno.purse, game.odile.purse) == (1000 - 200, 350 - 25, 350)
 }
 
 test "nothing is bought twice, or on credit" {
-  var game = plain_game(:cobbles, purse: 720)
+  var game = plain_game(:cobbles, purse: 790)
   lane = game.id_of("Pudding Lane")
   expect game.pave(lane) and not game.pave(lane)
   expect not game.pave(-1) and not game.pave(50)
@@ -48,8 +48,19 @@ test "nothing is bought twice, or on credit" {
   expect game.you.purse == 0 and not game.pave(0)
 }
 
-test "the first week always has a wedding that the player can win" (seed: u16) {
-  game = Game(seed)
-  survey = game.survey()
-  expect game.weddings.any(wedding => survey.can_win(wedding))
+test "the week's end pays the fee and the tip, less the driver's cut" {
+  var game = plain_game(:cobbles)
+  expect game.pave(game.id_of("Pudding Lane")) and game.buy(:driver) and game.book(:market, 7)
+  report = game.end_week()
+
+  // The fee is £1,100, and the three-minute trip earns a tip of 22%.
+  expect report.deliveries[0].route == [game.id_of("Pudding Lane")]
+  expect game.you.takings == 1100 + 242 - 110
+  expect game.you.purse == 1000 - 190 - 600 + 1232
+  expect game.week == 2 and game.cakes_booked() == 0
+}
+
+test "the rivals take the weddings that are left, two each at most" {
+  deliveries = plain_game(:brick).deliveries()
+  expect deliveries.map(made => (made.shop, made.tiers)) == [(:bruno, 3), (:bruno, 3), (:odile, 3)]
 }

@@ -18,12 +18,12 @@ pub fn with_paved(streets: [Street], id: Int) -> List<Street> {
   paved
 }
 
-// Paving costs a pound a meter, and more the further up the hill the stone has to be hauled.
+// Paving costs a pound for two meters, and more the further uphill the stone has to be hauled.
 pub fn paving_price(street: Street) -> Pounds {
   claim result > 0
 
   height = 700 - min(street.from.y, street.to.y)
-  street.meters + height / 20 * 10
+  street.meters.ceil_div(2) + height / 20 * 10
 }
 
 // The venues where paving this street would let the shop deliver a taller cake.

@@ -8,9 +8,9 @@ const lanes: List<Street> = [
 const bruno = Bakery { shop: :bruno, purse: 500 }
 const odile = Bakery { shop: :odile, purse: 500 }
 
-test "the price is the length, plus haulage to the higher end" {
-  expect paving_price(lanes[0]) == 200 + 80
-  expect paving_price(Street { ..lanes[0], to: :castle }) == 200 + 280
+test "the price is half the length, plus haulage to the higher end" {
+  expect paving_price(lanes[0]) == 100 + 80
+  expect paving_price(Street { ..lanes[0], to: :castle }) == 100 + 280
 }
 
 test "a rival pays for each venue gained" {
@@ -28,6 +28,6 @@ test "a rival pays nothing for a better way to another bakery" {
 }
 
 test "a share stops at a third of the bill, or at the bottom of the purse" {
-  expect rival_share(lanes, 2, odile) == 30
+  expect rival_share(lanes, 2, odile) == (5 + 80) / 3
   expect rival_share(lanes, 0, Bakery { ..bruno, purse: 7 }) == 7
 }

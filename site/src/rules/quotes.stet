@@ -15,9 +15,8 @@ pub fn Survey.of(self, shop: Shop) -> read Reach {
   }
 }
 
-// How many tiers the shop would offer this couple, which is 0 if it has nothing they'd accept.
 pub fn Survey.offer(self, shop: Shop, wedding: Wedding) -> Limit {
-  wedding.offer(@of(shop).at(wedding.venue)) else 0
+  wedding.offer(@of(shop).at(wedding.venue))
 }
 
 // The rival with the taller offer.
@@ -25,16 +24,12 @@ pub fn Survey.challenger(self, wedding: Wedding) -> Shop {
   if @offer(:odile, wedding) > @offer(:bruno, wedding) { :odile } else { :bruno }
 }
 
-// The contract that the couple would sign with the player. They refuse a cake that's taller than
-// they wished for or than can arrive, and one that's shorter than a rival's.
+// The contract that the couple would sign with the player. There's none for a cake that's taller
+// than they wished for, or than can arrive.
 pub fn Survey.quote(self, wedding: Wedding, tiers: Tiers) -> Booking? {
   claim if result is some(booking) { booking.tiers == tiers <= @you.at(wedding.venue) }
+  claim if tiers == @offer(:you, wedding) { result is not none }
 
-  to_match = @offer(@challenger(wedding), wedding)
-  if not to_match <= tiers <= @offer(:you, wedding) or wedding.offer(tiers) is none { return none }
-  Booking { tiers, fee: wedding.fee(tiers, tiers == to_match) }
-}
-
-pub fn Survey.can_win(self, wedding: Wedding) -> Bool {
-  Tiers.of(@offer(:you, wedding)) is some(tiers) and @quote(wedding, tiers) is not none
+  if tiers > @offer(:you, wedding) or wedding.offer(tiers) == 0 { return none }
+  Booking { tiers, fee: wedding.fee(tiers, @offer(@challenger(wedding), wedding)) }
 }

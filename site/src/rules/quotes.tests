@@ -14,17 +14,14 @@ fn fees(town: Survey, asked: Wedding) -> List<Int> {
   List.filled_by(7, below => town.quote(asked, below + 1)?.fee else 0)
 }
 
-test "quotes run from the best rival's cake up to the player's limit" {
-  expect fees(survey(4, 2, 1), wedding) == [0, 45, 120, 200, 0, 0, 0]
-  expect fees(survey(4, 1, 3), wedding) == [0, 0, 90, 200, 0, 0, 0]
+test "a matched cake loses a quarter of its fee, and a beaten one loses half" {
+  expect fees(survey(4, 2, 1), wedding) == [15, 45, 120, 200, 0, 0, 0]
+  expect fees(survey(4, 1, 3), wedding) == [15, 30, 90, 200, 0, 0, 0]
+  expect fees(survey(3, 4, 1), wedding) == [15, 30, 60, 0, 0, 0, 0]
 }
 
 test "nobody gains by a cake that's taller than the wish" {
-  expect fees(survey(6, 7, 1), wedding) == [0, 0, 0, 0, 240, 0, 0]
-}
-
-test "a rival with a taller cake wins the wedding" {
-  expect not survey(3, 4, 1).can_win(wedding) and survey(4, 4, 1).can_win(wedding)
+  expect fees(survey(6, 7, 1), wedding) == [15, 30, 60, 100, 240, 0, 0]
 }
 
 test "the Countess takes seven tiers or nothing" {

@@ -2,10 +2,11 @@
 import random
 import ./bakeries { Pounds }
 import ./carts { Tiers, most_tiers }
+import ./reach { Limit }
 import ./town { Address, venues }
 
 pub const last_week = 12
-const weddings_a_week = 5
+const weddings_a_week = 6
 
 pub type Week = Int where 1 <= it <= last_week
 
@@ -41,21 +42,27 @@ pub table list_price(tiers: Tiers) -> Pounds {
   else => 1000
 }
 
-// A couple haggles a quarter off if another shop could bring a cake as tall.
-pub fn Wedding.fee(self, tiers: Tiers, is_matched: Bool) -> Pounds {
-  full = if @is_grand {
-    grand_fee
-  } else {
-    list_price(tiers) * @venue.neighborhood.generosity / 100
-  }
-
-  if is_matched { full * 3 / 4 } else { full }
+// How a cake compares with the tallest that another shop could bring. Couples haggle accordingly,
+// and pay this percentage of the full fee.
+pub table Standing | percent: Int {
+  tallest          | 100
+  matched          | 75
+  beaten           | 50
 }
 
-// The cake that a shop would offer, given its tier limit at the venue.
-pub fn Wedding.offer(self, limit: Int) -> Tiers? {
-  if @is_grand and limit < @wish { return none }
-  Tiers.of(min(limit, @wish))
+pub fn standing(tiers: Tiers, other_offer: Limit) -> Standing {
+  if tiers > other_offer { :tallest } else if tiers == other_offer { :matched } else { :beaten }
+}
+
+pub fn Wedding.fee(self, tiers: Tiers, other_offer: Limit) -> Pounds {
+  usual = list_price(tiers) * @venue.neighborhood.generosity / 100
+  (if @is_grand { grand_fee } else { usual }) * standing(tiers, other_offer).percent / 100
+}
+
+// The cake that a shop would offer, given its tier limit at the venue. It's 0 if the shop has
+// nothing that the couple would accept.
+pub fn Wedding.offer(self, limit: Limit) -> Limit {
+  if @is_grand and limit < @wish { 0 } else { min(limit, @wish) }
 }
 
 // No two of a week's weddings share a venue. Couples want taller cakes as the season goes on.

@@ -1,0 +1,82 @@
+// The wedding day: which shop takes each cake, by which route, and what it earns.
+import ./bakeries { Bakery, Pounds, cakes_a_week }
+import ./carts { Cart, Tiers }
+import ./reach { Limit, is_possible, is_quickest, minutes_along, quickest_route }
+import ./routes { Route }
+import ./streets { Street }
+import ./town { Shop }
+import ./weddings { Booking, Wedding }
+
+// A couple tips one percent of the fee for each minute by which the cake beats this time.
+pub const tipping_minutes = 25
+
+pub data Delivery {
+  shop: Shop,
+  cart: Cart,
+  wedding: Wedding,
+  tiers: Tiers,
+  fee: Pounds,
+  route: Route,
+  minutes: Int,
+}
+
+pub fn Delivery.tip(self) -> Pounds { @fee * max(tipping_minutes - @minutes, 0) / 100 }
+
+pub fn Delivery.drivers_cut(self) -> Pounds { @fee * @cart.driver.cut / 100 }
+
+pub fn Delivery.earnings(self) -> Pounds { @fee + @tip() - @drivers_cut() }
+
+pub fn earnings_of(shop: Shop, deliveries: [Delivery]) -> Pounds {
+  deliveries.sum(delivery => if delivery.shop == shop { delivery.earnings() } else { 0 })
+}
+
+pub fn deliver(streets: [Street], bakery: Bakery, wedding: Wedding, booking: Booking) -> Delivery {
+  proved require is_possible(streets, bakery.trip(booking.tiers, wedding.venue))
+  claim result.shop == bakery.shop and result.wedding == wedding
+  claim result.tiers == booking.tiers and result.fee == booking.fee
+  claim is_quickest(streets, bakery.trip(booking.tiers, wedding.venue), result.route)
+  claim result.minutes == minutes_along(streets, result.route)
+
+  found = quickest_route(streets, bakery.trip(booking.tiers, wedding.venue)) else never
+  Delivery {
+    shop: bakery.shop,
+    cart: bakery.cart,
+    wedding,
+    tiers: booking.tiers,
+    fee: booking.fee,
+    route: found.route,
+    minutes: found.cost,
+  }
+}
+
+// A wedding that the player leaves goes to the rival with the taller cake. If their cakes match,
+// it goes to the one who has had the worse season.
+pub fn rival_delivery(
+  streets: [Street],
+  bruno: Bakery,
+  odile: Bakery,
+  wedding: Wedding,
+  earlier: [Delivery],
+) -> Delivery? {
+  claim if result is some(delivery) {
+    delivery.wedding == wedding
+      and (is_well_driven(delivery, streets, bruno) or is_well_driven(delivery, streets, odile))
+  }
+
+  brunos = offer_if_free(streets, bruno, wedding, earlier)
+  odiles = offer_if_free(streets, odile, wedding, earlier)
+  winner = if (brunos, odile.takings) >= (odiles, bruno.takings) { bruno } else { odile }
+  tiers = try Tiers.of(max(brunos, odiles))
+  deliver(streets, winner, wedding, Booking { tiers, fee: wedding.fee(tiers, min(brunos, odiles)) })
+}
+
+fn offer_if_free(streets: [Street], rival: Bakery, wedding: Wedding, earlier: [Delivery]) -> Limit {
+  if earlier.count(delivery => delivery.shop == rival.shop) >= cakes_a_week { return 0 }
+  wedding.offer(rival.reach(streets).at(wedding.venue))
+}
+
+// This bakery's cart takes the cake by the quickest route that's smooth enough for it.
+pub spec fn is_well_driven(delivery: Delivery, streets: [Street], bakery: Bakery) -> Bool {
+  delivery.shop == bakery.shop
+    and is_quickest(streets, bakery.trip(delivery.tiers, delivery.wedding.venue), delivery.route)
+}
