@@ -1,0 +1,5 @@
+// The game that's being played.
+import ./rules/game { Game }
+
+pub var game = Game(2)
+pub live survey = @game.survey()
