@@ -1,6 +1,6 @@
 @import "stet/look";
 
-@palette { color: #b22850 }
+@palette { color: #a31f56 }
 
 :root {
   --radius: 10px;
@@ -11,7 +11,7 @@
   --cream: #fffaf0;
   --rule: #e4d2b8;
   --gold: #f4b942;
-  --raspberry: hsl(342 64% 43%);
+  --raspberry: #a31f56;
 }
 
 html, body { background: var(--paper); color: var(--ink) }
@@ -20,17 +20,18 @@ ul, ol { margin: 0; padding: 0; list-style: none }
 li { margin: 0 }
 
 .shop-you { --shop: var(--raspberry) }
-.shop-bruno { --shop: hsl(212 64% 43%) }
-.shop-odile { --shop: hsl(275 64% 43%) }
+.shop-bruno { --shop: #22509b }
+.shop-odile { --shop: #63339c }
 
 /* The map is as large as the window's height allows, and the desk takes the width that's left. */
 .game {
   display: grid;
-  grid-template-columns: minmax(0, max(36rem, calc((100dvh - 9.5rem) * 1100 / 780))) minmax(22rem, 27rem);
+  grid-template-columns: minmax(0, max(36rem, calc((100dvh - 9.5rem) * 1100 / 780))) 23rem;
   grid-template-rows: auto auto;
   justify-content: center;
   gap: 0 1rem;
   padding: 0 1rem;
+  background: var(--paper);
   color: var(--ink);
 }
 

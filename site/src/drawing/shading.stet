@@ -6,17 +6,29 @@ import ../rules/town { Address, Shop }
 import ./geometry { plot_of, position }
 import ./shapes { Pen, blob, cream, disc, figure, ink, outline }
 
-pub table hue_of(shop: Shop) -> Int {
-  :you   => 342
-  :bruno => 212
-  :odile => 275
+// Each shop's shades run from plain sponge, for one tier, to its own icing, for seven.
+const raspberry: List<Literal> = [
+  "#f7f3e4", "#fbe6c8", "#fbc9b8", "#f6a0a8", "#ea7595", "#cf4175", "#a31f56",
+]
+
+const blueberry: List<Literal> = [
+  "#f7f3e4", "#e2eedd", "#bbe0e0", "#8fc6e3", "#66a4da", "#3977c0", "#22509b",
+]
+
+const violet: List<Literal> = [
+  "#f7f3e4", "#f0e3e6", "#e0cbec", "#c9a8e6", "#ad85d9", "#8a57c2", "#63339c",
+]
+
+pub fn shade(shop: Shop, limit: Limit) -> Literal {
+  if limit == 0 { return "white" }
+  match shop {
+    :you => raspberry[limit - 1]
+    :bruno => blueberry[limit - 1]
+    :odile => violet[limit - 1]
+  }
 }
 
-pub fn color_of(shop: Shop) -> Text { shade(shop, 7) }
-
-pub fn lightness(limit: Limit) -> Int { 106 - 9 * limit }
-
-pub fn shade(shop: Shop, limit: Limit) -> Text { "hsl({hue_of(shop)} 64% {lightness(limit)}%)" }
+pub fn color_of(shop: Shop) -> Literal { shade(shop, 7) }
 
 pub fn draw_plots(pen: Pen, shop: Shop, reach: Reach) {
   for address in Address.all {

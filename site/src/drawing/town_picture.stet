@@ -3,16 +3,23 @@ import browser
 import ../rules/quotes { Survey }
 import ../rules/streets { Street }
 import ../rules/town { Address, Shop }
+import ./buildings { draw_landmark }
 import ./geometry { curve_of, position }
 import ./roads { draw_road }
+import ./scenery { draw_cottages, draw_landscape }
 import ./shading { draw_limits, draw_plots }
-import ./shapes { Pen, caption }
+import ./shapes { Pen, caption, outline, oval, placed }
 
 pub fn draw_town(pen: Pen, streets: [Street], survey: Survey, shown: Shop) {
-  draw_plots(pen, shown, survey.of(shown))
+  draw_landscape(pen, () => draw_plots(pen, shown, survey.of(shown)))
+  draw_cottages(pen, streets)
   for street in streets { draw_road(pen, curve_of(street), street.surface) }
   for address in Address.all {
+    at = position(address)
+    oval(pen, "#f6ead2", at.x, at.y + 4.0, 33.0, 17.0)
+    outline(pen, "#6b514566", 1.5)
+    placed(pen, at, () => draw_landmark(pen, address))
     draw_limits(pen, address, survey, shown)
-    caption(pen, address.label, position(address).plus(0.0, 35.0))
+    caption(pen, address.label, at.plus(0.0, 35.0))
   }
 }

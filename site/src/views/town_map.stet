@@ -2,7 +2,7 @@
 import browser
 import ../drawing/geometry { Curve, Point, map_width }
 import ../drawing/roads { draw_road }
-import ../drawing/shading { hue_of, lightness }
+import ../drawing/shading { shade }
 import ../drawing/shapes { fresh_pen }
 import ../drawing/town_picture { draw_town }
 import ../play
@@ -50,12 +50,7 @@ view ShadingKey() {
       "Tallest cake, in tiers"
       <ol>
         for limit in 1..=most_tiers {
-          <li
-            class.deep={limit >= 6}
-            style.background-color="hsl({hue_of(@shown)} 64% {lightness(limit)}%)"
-          >
-            "{limit}"
-          </li>
+          <li class.deep={limit >= 6} style.background-color={shade(@shown, limit)}>"{limit}"</li>
         }
       </ol>
     </div>

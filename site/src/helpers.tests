@@ -1,0 +1,19 @@
+// The page tests all play in the town of seed 2, and their figures are worked out from its streets.
+import test_tabs { BrowserTab, css, open_tab }
+import ./drawing/geometry { Point, map_width, position }
+import ./rules/town { Address }
+
+pub fn open_game() -> BrowserTab { open_tab("/") }
+
+fn map_scale(tab: BrowserTab) -> F64 { tab.bounding_box(css("#town")).width / map_width }
+
+// The color of one of the map's canvases, at a point in the map's units.
+pub fn color(tab: BrowserTab, canvas: Str, at: Point) -> Text {
+  scale = map_scale(tab)
+  pixel = tab.color_at(css(canvas), at.x * scale, at.y * scale)
+  if pixel.a == 0 { "clear" } else { "#{pixel.r.hex(2)}{pixel.g.hex(2)}{pixel.b.hex(2)}" }
+}
+
+pub fn ground(tab: BrowserTab, address: Address) -> Text {
+  color(tab, "#town", position(address).plus(-30.0, 48.0))
+}
