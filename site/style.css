@@ -61,3 +61,36 @@ li { margin: 0 }
 .ramp .deep { color: white }
 .surface-key canvas { width: 2.8rem }
 .surface-key b { color: var(--shop) }
+
+/* The desk is as tall as the map beside it, and scrolls inside that. */
+
+.desk { contain: size; display: flex; flex-direction: column; gap: 0.5rem; padding: 0.3rem 0 0.6rem; font-size: 0.875rem }
+.desk small { color: var(--soft-ink); font-size: 0.78rem }
+
+/* Weddings */
+
+.weddings { display: grid; gap: 0.4rem }
+.weddings > li { border: 1px solid var(--rule); border-radius: 12px; background: var(--cream) }
+.weddings > .open { border-color: var(--raspberry) }
+.weddings > .booked { border-color: #3d7d4e; background: #f1f7e6 }
+.heading { display: flex; align-items: center; gap: 0.7rem; width: 100%; padding: 0.35rem 0.75rem; border-radius: 12px }
+.who, .best { display: grid; text-align: left }
+.who b { font: 700 1.1rem/1.2 var(--font-heading) }
+.best { margin-left: auto; text-align: right; white-space: nowrap }
+.booked .best small, .confirmed { color: #2c6a3d; font-weight: 700 }
+
+.cake { display: flex; flex: none; flex-direction: column; align-items: center; justify-content: end; height: 44px; width: 40px; border-bottom: 2px solid var(--soft-ink) }
+.cake span { height: 6px; border: 1px solid #d5c0a5; border-bottom: 0; border-radius: 3px 3px 0 0 }
+.cake .iced { border-color: var(--raspberry); background: #f6a0a8 }
+
+.details { display: grid; gap: 0.45rem; padding: 0.2rem 0.75rem 0.75rem; font-size: 0.82rem }
+.ladder { display: flex; gap: 3px }
+.ladder button { flex: 1; display: grid; gap: 0; justify-items: center; min-width: 0; padding: 0.25rem 0; background: white }
+.ladder b { display: flex; align-items: center; gap: 2px; font-size: 1rem }
+.ladder svg { width: 0.7rem; height: 0.7rem }
+.ladder small { color: inherit; font-size: 0.7rem }
+.ladder .locked { border-style: dashed; background: none; color: var(--soft-ink) }
+.ladder [aria-pressed="true"] { border-color: var(--ink); background: var(--gold); color: var(--ink) }
+.competition { color: var(--soft-ink) }
+.confirmed { display: flex; align-items: center; justify-content: center; gap: 0.3rem; min-height: 2.25rem }
+.obstacles { display: flex; flex-wrap: wrap; gap: 0.35rem; padding: 0.5rem 0.6rem; border-radius: 8px; background: #fbe6c8 }

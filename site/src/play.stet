@@ -1,5 +1,11 @@
 // The game that's being played.
+import ./rules/carts { Tiers }
 import ./rules/game { Game }
+import ./rules/town { Address }
 
 pub var game = Game(2)
 pub live survey = @game.survey()
+
+pub fn book(venue: Address, tiers: Tiers) { _ = @game.book(venue, tiers) }
+
+pub fn cancel(venue: Address) { _ = @game.cancel(venue) }

@@ -1,4 +1,5 @@
 // How the player's offer for a wedding stands against those of the rivals.
+import ./bakeries { Pounds }
 import ./carts { Tiers }
 import ./reach { Limit, Reach }
 import ./town { Shop, rivals }
@@ -24,6 +25,12 @@ pub fn Survey.challenger(self, wedding: Wedding) -> Shop {
   if @offer(:odile, wedding) > @offer(:bruno, wedding) { :odile } else { :bruno }
 }
 
+// What the player would be paid for this cake, whether or not it can get there yet.
+pub fn Survey.fee(self, wedding: Wedding, tiers: Tiers) -> Pounds {
+  if wedding.booking is some(agreed) and agreed.tiers == tiers { return agreed.fee }
+  wedding.fee(tiers, @offer(@challenger(wedding), wedding))
+}
+
 // The contract that the couple would sign with the player. There's none for a cake that's taller
 // than they wished for, or than can arrive.
 pub fn Survey.quote(self, wedding: Wedding, tiers: Tiers) -> Booking? {
@@ -31,5 +38,5 @@ pub fn Survey.quote(self, wedding: Wedding, tiers: Tiers) -> Booking? {
   claim if tiers == @offer(:you, wedding) { result is not none }
 
   if tiers > @offer(:you, wedding) or wedding.offer(tiers) == 0 { return none }
-  Booking { tiers, fee: wedding.fee(tiers, @offer(@challenger(wedding), wedding)) }
+  Booking { tiers, fee: @fee(wedding, tiers) }
 }

@@ -1,0 +1,32 @@
+// Tells the player how a cake would get to a wedding, or what stands in its way.
+import ./bakeries { Pounds }
+import ./carts { Tiers }
+import ./deliveries { Delivery, deliver }
+import ./game { Game }
+import ./paving { paving_price }
+import ./reach { Trip }
+import ./routes { Route, Toll, cheapest_routes }
+import ./streets { Street }
+import ./weddings { Wedding }
+
+// The route that would cost least to make smooth enough, and those of its streets that need paving.
+pub data Roadworks { route: Route, too_rough: List<Int>, price: Pounds }
+
+pub type Advice = ready(Delivery) | needs_paving(Roadworks) | needs_upgrade
+
+pub fn advise(game: Game, wedding: Wedding, tiers: Tiers) -> Advice {
+  if game.survey().quote(wedding, tiers) is some(booking) {
+    return :ready(deliver(game.streets, game.you, wedding, booking))
+  }
+
+  trip = game.you.trip(tiers, wedding.venue)
+  tolls = game.streets.map(street => price_to_smooth(street, trip))
+  found = cheapest_routes(game.streets, tolls, trip.start)[Int(trip.end)] else return :needs_upgrade
+  too_rough = found.route.filter(id => tolls[id] != 0)
+  :needs_paving(Roadworks { route: found.route, too_rough, price: found.cost })
+}
+
+fn price_to_smooth(street: Street, trip: Trip) -> Toll? {
+  if trip.tiers > trip.cart.carries(:paved) { return none }
+  if trip.tiers > trip.cart.carries(street.surface) { paving_price(street) } else { 0 }
+}

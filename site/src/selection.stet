@@ -1,0 +1,22 @@
+// What the player is looking at, which the map and the desk share.
+import ./play
+import ./rules/advice { Advice, advise }
+import ./rules/carts { Tiers }
+import ./rules/town { Address }
+import ./rules/weddings { Wedding }
+
+pub var venue: Address? = none
+
+// The height of cake that the player is considering for that venue's wedding.
+pub var tiers: Tiers = 1
+
+live wedding = play.game.weddings.first_where(listed => listed.venue == @venue)
+pub live advice: Advice? = @wedding.map(chosen => advise(play.game, chosen, @tiers))
+
+// Opens a wedding at the tallest cake that can be delivered there, or closes it if it's open.
+pub fn toggle_wedding(chosen: Wedding) {
+  @venue = if @venue == chosen.venue { none } else { chosen.venue }
+  @tiers = Tiers.of(play.survey.offer(:you, chosen)) else chosen.wish
+}
+
+pub fn consider(height: Tiers) { @tiers = height }

@@ -1,0 +1,147 @@
+// This week's weddings. The one that's open shows what each height of cake would earn.
+import icons { Icon }
+import ../play
+import ../rules/advice { Roadworks }
+import ../rules/carts { Tiers }
+import ../rules/deliveries { Delivery }
+import ../rules/weddings { Wedding, standing }
+import ../selection
+import ./words { pounds, tier_count }
+
+pub view WeddingList() {
+  <ul class="weddings">
+    for wedding in play.game.weddings {
+      is_open = selection.venue == wedding.venue
+      <li class.open={is_open} class.booked={wedding.booking is not none}>
+        <Heading wedding={wedding} is_open={is_open}/>
+        if is_open { <Details wedding={wedding}/> }
+      </li>
+    }
+  </ul>
+}
+
+view Heading(wedding: Wedding, is_open: Bool) {
+  live offer = play.survey.offer(:you, wedding)
+
+  <button
+    class="plain heading"
+    aria-label={wedding.couple}
+    aria-expanded={is_open}
+    on.click={selection.toggle_wedding(wedding)}
+  >
+    <span class="cake" aria-hidden="true">
+      for tier in reverse 0..wedding.wish {
+        <span
+          class.iced={tier < (wedding.booking?.tiers else @offer)}
+          style.width="{36 - 4 * tier}px"
+        ></span>
+      }
+    </span>
+    <span class="who">
+      <b>{wedding.couple}</b>
+      <small>"{wedding.venue.label} · wants {wedding.wish}"</small>
+    </span>
+    <span class="best">
+      if wedding.booking is some(booking) {
+        <b>{pounds(booking.fee)}</b>
+        <small>
+          "Booked {booking.tiers}"
+          if @offer > booking.tiers { ", could be {@offer}" }
+        </small>
+      } else if Tiers.of(@offer) is some(tiers) {
+        <b>{pounds(play.survey.fee(wedding, tiers))}</b>
+        <small>"for {tier_count(tiers)}"</small>
+      } else {
+        <small>"Out of reach"</small>
+      }
+    </span>
+  </button>
+}
+
+view Details(wedding: Wedding) {
+  <div class="details">
+    <Ladder wedding={wedding}/>
+    <Competition wedding={wedding}/>
+    match selection.advice {
+      some(:ready(delivery)) => <Quote wedding={wedding} delivery={delivery}/>
+      some(:needs_paving(works)) => <Obstacles works={works}/>
+      some(:needs_upgrade) => <p class="obstacles">
+        "Even a paved street is too rough for this cake. Your cart needs springs or a steadier driver."
+      </p>
+      none => {}
+    }
+    if wedding.booking is not none {
+      <button on.click={play.cancel(wedding.venue)}>"Cancel the booking"</button>
+    }
+  </div>
+}
+
+view Ladder(wedding: Wedding) {
+  live limit = play.survey.you.at(wedding.venue)
+
+  <div class="ladder" role="group" aria-label="Height of the cake">
+    for tiers in 1..=wedding.wish {
+      if wedding.offer(tiers) == 0 { continue }
+      <button
+        class.locked={tiers > @limit}
+        aria-label={tier_count(tiers)}
+        aria-pressed={tiers == selection.tiers}
+        on.click={selection.consider(tiers)}
+      >
+        <b>
+          "{tiers}"
+          if tiers > @limit { <Icon name={icons.lock}/> }
+        </b>
+        <small>{pounds(play.survey.fee(wedding, tiers))}</small>
+      </button>
+    }
+  </div>
+}
+
+view Competition(wedding: Wedding) {
+  live rival = play.survey.challenger(wedding)
+  live offer = play.survey.offer(@rival, wedding)
+
+  <p class="competition">
+    if wedding.booking?.tiers == selection.tiers {
+      "This fee is agreed, whatever the rivals do."
+    } else {
+      match standing(selection.tiers, @offer) {
+        :tallest => "No rival can match this cake, so it earns the full fee."
+        :matched => "{@rival.label} can match this cake, so the fee is a quarter less."
+        :beaten => "{@rival.label} can bring {tier_count(@offer)}, so the fee is halved."
+      }
+    }
+  </p>
+}
+
+view Quote(wedding: Wedding, delivery: Delivery) {
+  live way = delivery.route.map(id => play.game.streets[id].name).join(" → ")
+
+  <p class="route"><b>"{delivery.minutes} min"</b> " by {@way}"</p>
+  <p class="earnings">
+    "{pounds(delivery.fee)} fee + {pounds(delivery.tip())} tip for speed"
+    if delivery.drivers_cut() > 0 { " − {pounds(delivery.drivers_cut())} for the driver" }
+    " = " <b>{pounds(delivery.earnings())}</b>
+  </p>
+  if not play.game.has_room_for(wedding) {
+    <p class="obstacles">"Your oven is full. Cancel another booking to take this one."</p>
+  } else if wedding.booking?.tiers != delivery.tiers {
+    <button class="primary" on.click={play.book(wedding.venue, delivery.tiers)}>
+      if wedding.booking is none { "Book " } else { "Change to " }
+      {tier_count(delivery.tiers)}
+    </button>
+  } else {
+    // This keeps the button's place, so that a double click doesn't land on Cancel.
+    <p class="confirmed"><Icon name={icons.check}/>"Booked for Saturday"</p>
+  }
+}
+
+view Obstacles(works: Roadworks) {
+  <div class="obstacles">
+    <p>
+      "Every route is too rough for {tier_count(selection.tiers)}. The cheapest cure is {pounds(works.price)} of paving:"
+    </p>
+    for id in works.too_rough { <span>{play.game.streets[id].name}</span> }
+  </div>
+}

@@ -1,0 +1,3 @@
+pub fn pounds(amount: Int) -> Text { "£{amount.with_commas()}" }
+
+pub fn tier_count(tiers: Int) -> Text { tiers.with_noun("tier", "tiers") }
