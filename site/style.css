@@ -46,6 +46,10 @@ li { margin: 0 }
 }
 .masthead h1 { font-size: 1.75rem; letter-spacing: 0; margin-right: auto }
 .masthead h1 i { color: var(--raspberry); font-weight: 400 }
+.figures { display: flex; gap: 1.75rem }
+.figures dt { color: var(--soft-ink); font-size: 0.68rem; letter-spacing: 0.07em; text-transform: uppercase }
+.figures dd { font: 700 1.35rem/1.1 var(--font-heading) }
+.purse dd { color: var(--raspberry) }
 
 /* The map and its keys */
 
@@ -65,6 +69,11 @@ li { margin: 0 }
 /* The desk is as tall as the map beside it, and scrolls inside that. */
 
 .desk { contain: size; display: flex; flex-direction: column; gap: 0.5rem; padding: 0.3rem 0 0.6rem; font-size: 0.875rem }
+.desk h2 { font: 700 1.35rem var(--font-heading); letter-spacing: 0 }
+.desk [role="tablist"] { flex: none }
+.scroller { --gap: 0.6rem; flex: 1; min-height: 0; margin: 0; padding: 2px; overflow-y: auto }
+.sheet { display: grid; gap: 0.45rem; padding: 0.8rem; border: 1px solid var(--rule); border-radius: 12px; background: var(--cream) }
+.shop { color: var(--shop) }
 .desk small { color: var(--soft-ink); font-size: 0.78rem }
 
 /* Weddings */
@@ -85,7 +94,7 @@ li { margin: 0 }
 
 .details { display: grid; gap: 0.45rem; padding: 0.2rem 0.75rem 0.75rem; font-size: 0.82rem }
 .ladder { display: flex; gap: 3px }
-.ladder button { flex: 1; display: grid; gap: 0; justify-items: center; min-width: 0; padding: 0.25rem 0; background: white }
+.ladder button { flex: 1; display: grid; gap: 0; justify-items: center; min-width: 0; padding: 0.25rem 0; border: 1px solid #cdb592; background: white }
 .ladder b { display: flex; align-items: center; gap: 2px; font-size: 1rem }
 .ladder svg { width: 0.7rem; height: 0.7rem }
 .ladder small { color: inherit; font-size: 0.7rem }
@@ -94,3 +103,10 @@ li { margin: 0 }
 .competition { color: var(--soft-ink) }
 .confirmed { display: flex; align-items: center; justify-content: center; gap: 0.3rem; min-height: 2.25rem }
 .obstacles { display: flex; flex-wrap: wrap; gap: 0.35rem; padding: 0.5rem 0.6rem; border-radius: 8px; background: #fbe6c8 }
+
+/* Paving */
+
+.suggestions { display: grid; gap: 0.4rem }
+.suggestions button { justify-content: space-between; width: 100%; padding: 0.7rem; background: var(--cream) }
+.bill li { display: flex; align-items: center; justify-content: space-between; padding: 0.45rem 0; border-top: 1px dashed var(--rule) }
+.bill span { display: grid }

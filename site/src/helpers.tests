@@ -17,3 +17,11 @@ pub fn color(tab: BrowserTab, canvas: Str, at: Point) -> Text {
 pub fn ground(tab: BrowserTab, address: Address) -> Text {
   color(tab, "#town", position(address).plus(-30.0, 48.0))
 }
+
+pub fn purse(tab: BrowserTab) -> Text { tab.texts(css(".purse dd")).join("") }
+
+pub fn pave(tab: BrowserTab, street: Str) {
+  tab.click("Paving")
+  tab.type("Street", street)
+  tab.click(css(".sheet .primary"))
+}

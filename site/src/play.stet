@@ -9,3 +9,5 @@ pub live survey = @game.survey()
 pub fn book(venue: Address, tiers: Tiers) { _ = @game.book(venue, tiers) }
 
 pub fn cancel(venue: Address) { _ = @game.cancel(venue) }
+
+pub fn pave(id: Int) -> Bool { @game.pave(id) }

@@ -5,6 +5,13 @@ import ./rules/carts { Tiers }
 import ./rules/town { Address }
 import ./rules/weddings { Wedding }
 
+pub table Tab | label: Str {
+  weddings    | "Weddings"
+  paving      | "Paving"
+}
+
+pub var tab = Tab.weddings
+pub var street: Int? = none
 pub var venue: Address? = none
 
 // The height of cake that the player is considering for that venue's wedding.
@@ -20,3 +27,18 @@ pub fn toggle_wedding(chosen: Wedding) {
 }
 
 pub fn consider(height: Tiers) { @tiers = height }
+
+pub fn open(chosen: Tab) { @tab = chosen }
+
+pub fn choose_street(id: Int?) {
+  @tab = :paving
+  @street = id
+}
+
+// Paving is usually done for the sake of the open wedding, whose cake may now be taller.
+pub fn return_to_wedding() {
+  chosen = @wedding else return
+  @tab = :weddings
+  @street = none
+  @tiers = max(@tiers, play.survey.offer(:you, chosen))
+}

@@ -9,7 +9,7 @@ pub table bed_color(surface: Surface) -> Str {
   :rubble     => "#b08d57"
   :cobbles    => "#6f6a6b"
   :brick      => "#e8c3a0"
-  :flagstones => "#b5a488"
+  :flagstones => "#8c9aa3"
   :paved      => "#3b2a30"
 }
 
@@ -55,7 +55,7 @@ fn draw_row(pen: Pen, surface: Surface, chance: F64) {
       box(pen, if chance * 14.0 < y + 9.0 { "#c8703f" } else { "#d6854f" }, x, y, 7.0, 4.1)
     }
     :flagstones =>
-      box(pen, if chance < 0.5 { "#f3e8cd" } else { "#e9dbba" }, -6.0, -6.8, 12.0, 13.6, 1.5)
+      box(pen, if chance < 0.5 { "#f2f5f4" } else { "#dce4e6" }, -6.0, -6.8, 12.0, 13.6, 1.5)
     :paved => box(pen, "#f6dfae", -3.5, -0.8, 7.0, 1.6, 0.8)
   }
 }

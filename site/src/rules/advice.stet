@@ -3,7 +3,7 @@ import ./bakeries { Pounds }
 import ./carts { Tiers }
 import ./deliveries { Delivery, deliver }
 import ./game { Game }
-import ./paving { paving_price }
+import ./paving { gains, paving_price }
 import ./reach { Trip }
 import ./routes { Route, Toll, cheapest_routes }
 import ./streets { Street }
@@ -29,4 +29,15 @@ pub fn advise(game: Game, wedding: Wedding, tiers: Tiers) -> Advice {
 fn price_to_smooth(street: Street, trip: Trip) -> Toll? {
   if trip.tiers > trip.cart.carries(:paved) { return none }
   if trip.tiers > trip.cart.carries(street.surface) { paving_price(street) } else { 0 }
+}
+
+// Up to five streets whose paving would most extend the player's reach, with the number of venues
+// that each would help.
+pub fn best_streets(game: Game) -> List<(Int, Int)> {
+  var best: List<(Int, Int)> =
+    List.filled_by(game.streets.size, id => (id, gains(game.streets, id, game.you).size))
+  best.retain(((_, gained)) => gained > 0)
+  best.sort_by(((id, gained)) => (-gained, paving_price(game.streets[id])))
+  best.truncate(5)
+  best
 }

@@ -142,6 +142,10 @@ view Obstacles(works: Roadworks) {
     <p>
       "Every route is too rough for {tier_count(selection.tiers)}. The cheapest cure is {pounds(works.price)} of paving:"
     </p>
-    for id in works.too_rough { <span>{play.game.streets[id].name}</span> }
+    for id in works.too_rough {
+      <button class="small" on.click={selection.choose_street(id)}>
+        {play.game.streets[id].name}
+      </button>
+    }
   </div>
 }

@@ -1,0 +1,113 @@
+// An estimate for paving the chosen street: who gains by it, and who pays.
+import widgets/toasts
+import ../play
+import ../rules/paving { gains, paving_price }
+import ../rules/advice { best_streets }
+import ../rules/town { Shop }
+import ../selection
+import ./words { pounds, tier_count }
+
+pub view PavingOffice() {
+  live ids =
+    List.filled_by(play.game.streets.size, id => id).sorted_by(id => play.game.streets[id].name)
+  live chosen = selection.street.map(id => "{id}") else ""
+
+  <div class="stack">
+    <select
+      id="street"
+      aria-label="Street"
+      value={@chosen}
+      on.change={selection.choose_street(value.to_int())}
+    >
+      <option value="">"Choose a street, here or on the map"</option>
+      for id in @ids {
+        street = play.game.streets[id]
+        <option value="{id}">"{street.name} ({street.surface.name})"</option>
+      }
+    </select>
+    if selection.street is some(id) { <StreetCard id={id}/> } else { <Suggestions/> }
+  </div>
+}
+
+view Suggestions() {
+  live best = best_streets(play.game)
+
+  <p>
+    "Paving is permanent, and anyone may drive on it. A rival who gains by it will pay up to a third of the bill."
+  </p>
+  <h2>"The surveyor suggests"</h2>
+  if @best.is_empty() { <p>"No one street would extend your reach just now."</p> }
+  <ul class="suggestions">
+    for (id, gained) in @best key id {
+      name = play.game.streets[id].name
+      <li>
+        <button aria-label="Look at {name}" on.click={selection.choose_street(id)}>
+          <b>{name}</b>
+          <small>{gain_words(gained)}</small>
+        </button>
+      </li>
+    }
+  </ul>
+}
+
+view StreetCard(id: Int) {
+  live street = play.game.streets[id]
+  live cart = play.game.you.cart
+
+  <div class="sheet">
+    <h2>{@street.name}</h2>
+    <small>"{@street.from.label} to {@street.to.label}, {@street.meters} m"</small>
+    if @street.surface == :paved {
+      <p>
+        "This street is paved, and your cart can carry {tier_count(@cart.carries(:paved))} along it."
+      </p>
+    } else {
+      <p>
+        "Your cart can carry {tier_count(@cart.carries(@street.surface))} over its {@street.surface.name}, or {@cart.carries(:paved)} once it’s paved."
+      </p>
+      <Estimate id={id}/>
+    }
+  </div>
+  <button class="ghost" on.click={selection.choose_street(none)}>
+    "See the surveyor’s suggestions"
+  </button>
+}
+
+view Estimate(id: Int) {
+  live bill = play.game.bill(id)
+  live shortfall = @bill.you - play.game.you.purse
+
+  <ul class="bill">
+    <li><b>"The whole bill"</b><b>{pounds(paving_price(play.game.streets[id]))}</b></li>
+    <Share id={id} shop={:bruno} amount={@bill.bruno}/>
+    <Share id={id} shop={:odile} amount={@bill.odile}/>
+    <Share id={id} shop={:you} amount={@bill.you}/>
+  </ul>
+  <button class="primary" disabled={@shortfall > 0} on.click={order_paving(id)}>
+    "Pave it for {pounds(@bill.you)}"
+  </button>
+  if @shortfall > 0 { <small>"You need {pounds(@shortfall)} more."</small> }
+}
+
+view Share(id: Int, shop: Shop, amount: Int) {
+  live gained = gains(play.game.streets, id, play.game.bakery(shop)).size
+
+  <li class="shop-{shop.name}">
+    <span><b class="shop">{shop.label}</b><small>{gain_words(@gained)}</small></span>
+    <b>{pounds(amount)}</b>
+  </li>
+}
+
+fn gain_words(venues: Int) -> Text {
+  if venues == 0 {
+    "No gain in reach"
+  } else {
+    "Taller cakes at {venues.with_noun("venue", "venues")}"
+  }
+}
+
+fn order_paving(id: Int) {
+  if not play.pave(id) { return }
+  toasts.show("{play.game.streets[id].name} is paved.", kind: :success, duration: 3s)
+  selection.return_to_wedding()
+}
