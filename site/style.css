@@ -54,7 +54,10 @@ li { margin: 0 }
 /* The map and its keys */
 
 .map { position: relative; overflow: hidden; border-radius: 14px; box-shadow: 0 0 0 1px var(--rule), 0 3px 12px #43282b22 }
-.map canvas { display: block; width: 100% }
+.layers { position: relative; width: 100% }
+.layers canvas { display: block; width: 100% }
+.layers canvas + canvas { position: absolute; inset: 0 }
+.pointing { cursor: pointer }
 
 .shading-key, .surface-key { display: flex; flex-wrap: wrap; align-items: center; justify-content: space-between; gap: 0.3rem 0.75rem; padding: 0.5rem 0; font-size: 0.8rem }
 .shops, .ramp, .surface-key li { display: flex; align-items: center; gap: 0.4rem }
@@ -102,6 +105,7 @@ li { margin: 0 }
 .ladder [aria-pressed="true"] { border-color: var(--ink); background: var(--gold); color: var(--ink) }
 .competition { color: var(--soft-ink) }
 .confirmed { display: flex; align-items: center; justify-content: center; gap: 0.3rem; min-height: 2.25rem }
+.obstacles button { border: 1px solid var(--ink); background: white; font-weight: 700 }
 .obstacles { display: flex; flex-wrap: wrap; gap: 0.35rem; padding: 0.5rem 0.6rem; border-radius: 8px; background: #fbe6c8 }
 
 /* Paving */

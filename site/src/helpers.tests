@@ -1,6 +1,7 @@
 // The page tests all play in the town of seed 2, and their figures are worked out from its streets.
 import test_tabs { BrowserTab, css, open_tab }
-import ./drawing/geometry { Point, map_width, position }
+import ./drawing/geometry { Point, curve_of, map_width, position }
+import ./rules/streets { lay_streets }
 import ./rules/town { Address }
 
 pub fn open_game() -> BrowserTab { open_tab("/") }
@@ -24,4 +25,21 @@ pub fn pave(tab: BrowserTab, street: Str) {
   tab.click("Paving")
   tab.type("Street", street)
   tab.click(css(".sheet .primary"))
+}
+
+pub fn point_on_map(tab: BrowserTab, at: Point) {
+  scale = map_scale(tab)
+  tab.point_at(css("#marks"), at.x * scale, at.y * scale)
+}
+
+pub fn click_map(tab: BrowserTab, at: Point) {
+  point_on_map(tab, at)
+  tab.pointer_down()
+  tab.pointer_up()
+}
+
+pub fn middle_of(name: Str) -> Point {
+  street =
+    lay_streets(2).first_where(laid => laid.name == name) else panic("there's no such street")
+  curve_of(street).at(0.5)
 }

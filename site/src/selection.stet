@@ -3,7 +3,6 @@ import ./play
 import ./rules/advice { Advice, advise }
 import ./rules/carts { Tiers }
 import ./rules/town { Address }
-import ./rules/weddings { Wedding }
 
 pub table Tab | label: Str {
   weddings    | "Weddings"
@@ -20,11 +19,15 @@ pub var tiers: Tiers = 1
 live wedding = play.game.weddings.first_where(listed => listed.venue == @venue)
 pub live advice: Advice? = @wedding.map(chosen => advise(play.game, chosen, @tiers))
 
-// Opens a wedding at the tallest cake that can be delivered there, or closes it if it's open.
-pub fn toggle_wedding(chosen: Wedding) {
-  @venue = if @venue == chosen.venue { none } else { chosen.venue }
+// Opens a wedding at the tallest cake that can be delivered there.
+pub fn open_wedding(place: Address) {
+  @tab = :weddings
+  @venue = place
+  chosen = @wedding else return
   @tiers = Tiers.of(play.survey.offer(:you, chosen)) else chosen.wish
 }
+
+pub fn close_wedding() { @venue = none }
 
 pub fn consider(height: Tiers) { @tiers = height }
 

@@ -20,6 +20,8 @@ pub fn Point.toward(self, other: Point, fraction: F64) -> Point {
 
 pub fn position(address: Address) -> Point { Point(F64(address.x), F64(address.y)) }
 
+pub fn balloon_position(venue: Address) -> Point { position(venue).plus(38.0, -44.0) }
+
 // A street's line on the map, which is a quadratic curve.
 pub data Curve { start: Point, control: Point, end: Point }
 

@@ -6,6 +6,7 @@ import ./geometry { Curve, Point }
 pub type Pen = CanvasRenderingContext2D
 
 pub const ink = "#43282b"
+pub const gold = "#f4b942"
 pub const cream = "#fffaf0"
 
 // Wipes a canvas, and returns a pen for which it's `width` units wide.
@@ -104,6 +105,15 @@ pub fn figure(pen: Pen, color: Str, text: Str, x: F64, y: F64, size: Int) {
   pen.font = "bold {size}px system-ui, sans-serif"
   pen.fill_style = color
   pen.fill_text(text, x, y + 1.0)
+}
+
+// White words on a pill of some color.
+pub fn tag(pen: Pen, color: Str, text: Str, at: Point) {
+  pen.font = "bold 15px system-ui, sans-serif"
+  width = pen.measure_text(text).width + 16.0
+  box(pen, color, at.x - width / 2.0, at.y - 12.0, width, 24.0, 12.0)
+  outline(pen, "white", 2.0)
+  figure(pen, "white", text, at.x, at.y, 15)
 }
 
 // A halo keeps a caption readable on any background.

@@ -20,6 +20,10 @@ pub fn draw_town(pen: Pen, streets: [Street], survey: Survey, shown: Shop) {
     outline(pen, "#6b514566", 1.5)
     placed(pen, at, () => draw_landmark(pen, address))
     draw_limits(pen, address, survey, shown)
-    caption(pen, address.label, at.plus(0.0, 35.0))
+    draw_name(pen, address)
   }
+}
+
+pub fn draw_name(pen: Pen, address: Address) {
+  caption(pen, address.label, position(address).plus(0.0, 35.0))
 }

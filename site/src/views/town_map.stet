@@ -1,40 +1,105 @@
 // The map, with the switch that says whose reach it shades, and its keys.
 import browser
+import extra/zoomable { Zoomable }
 import ../drawing/geometry { Curve, Point, map_width }
+import ../drawing/marks { draw_advice, draw_balloon, draw_proposal, draw_street_name }
+import ../drawing/picking { Target, target_at }
 import ../drawing/roads { draw_road }
 import ../drawing/shading { shade }
-import ../drawing/shapes { fresh_pen }
+import ../drawing/shapes { Pen, fresh_pen }
 import ../drawing/town_picture { draw_town }
 import ../play
 import ../rules/carts { Surface, most_tiers }
 import ../rules/town { Shop }
+import ../selection
 
 var shown = Shop.you
 
 pub view TownMap() {
+  <section class="town" aria-label="The town">
+    <ShadingKey/>
+    <Zoomable label="The town" class="map" most={3.0}>
+      <div class="layers"><TownLayer/><MarksLayer/></div>
+    </Zoomable>
+    <SurfaceKey/>
+  </section>
+}
+
+view TownLayer() {
   live streets = play.game.streets
 
-  task paint_town {
+  task paint {
     restart on @streets, play.survey, @shown
 
     await next_draw()
-    canvas = document.element("canvas#town")
-    draw_town(fresh_pen(canvas, map_width) else return, @streets, play.survey, @shown)
+    pen = fresh_pen(document.element("canvas#town"), map_width) else return
+    draw_town(pen, @streets, play.survey, @shown)
   }
 
-  <section class="town" aria-label="The town">
-    <ShadingKey/>
-    <div class="map">
-      <canvas
-        id="town"
-        width="2200"
-        height="1560"
-        role="img"
-        aria-label="A map of the town"
-      ></canvas>
-    </div>
-    <SurfaceKey/>
-  </section>
+  <canvas id="town" width="2200" height="1560" role="img" aria-label="A map of the town"></canvas>
+}
+
+view MarksLayer() {
+  var hovered: Target? = none
+
+  task paint {
+    restart on play.game,
+      selection.tab,
+      selection.street,
+      selection.venue,
+      selection.tiers,
+      @shown,
+      @hovered
+
+    await next_draw()
+    draw_marks(fresh_pen(document.element("canvas#marks"), map_width) else return, @hovered)
+  }
+
+  <canvas
+    id="marks"
+    width="2200"
+    height="1560"
+    aria-hidden="true"
+    class.pointing={@hovered is not none}
+    on.pointermove={@hovered = target_under(event)}
+    on.pointerleave={@hovered = none}
+    on.click={choose(event)}
+  ></canvas>
+}
+
+fn target_under(event: PointerEvent) -> Target? {
+  scale = map_width / event.width
+  target_at(play.game, Point(event.x * scale, event.y * scale))
+}
+
+fn choose(event: PointerEvent) {
+  match target_under(event) {
+    some(:wedding(venue)) => selection.open_wedding(venue)
+    some(:street(id)) => selection.choose_street(id)
+    none => {}
+  }
+}
+
+fn draw_marks(pen: Pen, hovered: Target?) {
+  if selection.tab == :weddings and selection.advice is some(advice) {
+    draw_advice(pen, play.game.streets, advice)
+  }
+
+  if selection.tab == :paving and selection.street is some(id) {
+    draw_proposal(pen, play.game, id, @shown)
+  }
+
+  for wedding in play.game.weddings {
+    draw_balloon(
+      pen,
+      wedding,
+      selection.venue == wedding.venue or hovered == :wedding(wedding.venue),
+    )
+  }
+
+  if hovered is some(:street(id)) and selection.street != id {
+    draw_street_name(pen, play.game.streets, id)
+  }
 }
 
 view ShadingKey() {

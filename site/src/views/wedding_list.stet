@@ -27,7 +27,9 @@ view Heading(wedding: Wedding, is_open: Bool) {
     class="plain heading"
     aria-label={wedding.couple}
     aria-expanded={is_open}
-    on.click={selection.toggle_wedding(wedding)}
+    on.click={
+      if is_open { selection.close_wedding() } else { selection.open_wedding(wedding.venue) }
+    }
   >
     <span class="cake" aria-hidden="true">
       for tier in reverse 0..wedding.wish {

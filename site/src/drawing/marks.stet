@@ -1,0 +1,87 @@
+// What's drawn over the town while the week is planned: weddings, routes and proposed paving.
+import browser
+import ../rules/advice { Advice }
+import ../rules/game { Game }
+import ../rules/paving { with_paved }
+import ../rules/streets { Street }
+import ../rules/town { Shop, venues }
+import ../rules/weddings { Wedding }
+import ./geometry { Point, balloon_position, curve_of, position }
+import ./shading { color_of }
+import ./shapes {
+  Pen, box, cream, disc, figure, fill, gold, ink, line, outline, placed, polygon, tag,
+}
+import ./town_picture { draw_name }
+
+// A balloon shows how many tiers the couple wants, and turns green once they're booked.
+pub fn draw_balloon(pen: Pen, wedding: Wedding, is_raised: Bool) {
+  placed(pen, balloon_position(wedding.venue), scale: if is_raised { 1.3 } else { 1.0 }, () => {
+    line(pen, ink, 1.0, [(0.0, 16.0), (-4.0, 26.0), (-14.0, 33.0)])
+    pen.begin_path()
+    pen.move_to(0, 18)
+    pen.bezier_curve_to(-34, -4, -14, -27, 0, -11)
+    pen.bezier_curve_to(14, -27, 34, -4, 0, 18)
+    outline(pen, "white", 7.0)
+    fill(pen, if wedding.booking is none { "#e8364f" } else { "#3d8d55" })
+    outline(pen, ink, 1.3)
+    figure(pen, "white", "{wedding.booking?.tiers else wedding.wish}", 0.0, 0.0, 18)
+  })
+}
+
+pub fn draw_advice(pen: Pen, streets: [Street], advice: Advice) {
+  match advice {
+    :ready(delivery) => draw_route(pen, streets, delivery.route, gold)
+    :needs_paving(works) => {
+      draw_route(pen, streets, works.route, "white")
+      for id in works.too_rough { draw_warning(pen, curve_of(streets[id]).at(0.5)) }
+    }
+    :needs_upgrade => {}
+  }
+}
+
+// A route is piped on in pearls, which stop short of each address so as not to hide it.
+pub fn draw_route(pen: Pen, streets: [Street], route: [Int], color: Str) {
+  for id in route {
+    curve = curve_of(streets[id])
+    length = curve.start.distance(curve.end)
+    each_side = ((length / 2.0 - 30.0) / 12.0).to_int_clamped(0, 100)
+    for step in -each_side..=each_side {
+      at = curve.at(0.5 + F64(step) * 12.0 / length)
+      disc(pen, color, at.x, at.y, 5.5)
+      outline(pen, ink, 1.8)
+    }
+
+    draw_name(pen, streets[id].from)
+    draw_name(pen, streets[id].to)
+  }
+}
+
+fn draw_warning(pen: Pen, at: Point) {
+  placed(pen, at, () => {
+    polygon(pen, cream, [(0.0, -17.0), (16.0, 11.0), (-16.0, 11.0)])
+    outline(pen, "#d61f2c", 4.0)
+    figure(pen, ink, "!", 0.0, 0.0, 16)
+  })
+}
+
+// Marks a street, and each venue where paving it would raise this shop's limit.
+pub fn draw_proposal(pen: Pen, game: Game, id: Int, shop: Shop) {
+  draw_route(pen, game.streets, [id], "#ff8a3d")
+  before = game.bakery(shop).reach(game.streets)
+  after = game.bakery(shop).reach(with_paved(game.streets, id))
+  for venue in venues {
+    if after.at(venue) == before.at(venue) { continue }
+    tag(
+      pen,
+      color_of(shop),
+      "{before.at(venue)} → {after.at(venue)}",
+      position(venue).plus(0.0, -14.0),
+    )
+  }
+}
+
+pub fn draw_street_name(pen: Pen, streets: [Street], id: Int) {
+  street = streets[id]
+  draw_route(pen, streets, [id], "#ffffff66")
+  tag(pen, ink, "{street.name} · {street.surface.name}", curve_of(street).at(0.5).plus(0.0, -28.0))
+}

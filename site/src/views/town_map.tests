@@ -1,0 +1,55 @@
+import test_tabs { css }
+import ../drawing/geometry { balloon_position, position }
+import ../helpers { click_map, color, middle_of, open_game, point_on_map }
+
+with test_tabs
+
+test "a balloon opens its wedding, and turns green when that's booked" {
+  tab = open_game()
+  lobe = balloon_position(:opera).plus(-11.0, -6.0)
+  expect color(tab, "#marks", lobe) == "#e8364f"
+  click_map(tab, lobe)
+  expect tab.texts(css(".open .who b")) == ["Kit & Dara"]
+  tab.click("Book 2 tiers")
+  expect color(tab, "#marks", lobe) == "#3d8d55"
+}
+
+test "the route that's drawn follows the height of the cake" {
+  tab = open_game()
+  tab.click("Ines & Rosa")
+  expect color(tab, "#marks", middle_of("Bell Street")) == "#f4b942"
+  expect color(tab, "#marks", middle_of("Butter Lane")) == "clear"
+
+  // Three tiers would go round by Bruno’s, since Herring Quay and Tar Alley cost only £380.
+  tab.click("3 tiers")
+  expect color(tab, "#marks", middle_of("Bell Street")) == "clear"
+  expect color(tab, "#marks", middle_of("Butter Lane")) == "#ffffff"
+  expect color(tab, "#marks", middle_of("Tar Alley").plus(0.0, 11.0)) == "#d61f2c"
+}
+
+test "a click on a street shows its estimate, and marks the venues that would gain" {
+  tab = open_game()
+  click_map(tab, middle_of("Herring Quay"))
+  expect tab.texts(css(".sheet h2")) == ["Herring Quay"]
+  expect color(tab, "#marks", position(:ropeyard).plus(0.0, -22.0)) == "#a31f56"
+  expect color(tab, "#marks", position(:boathouse).plus(0.0, -22.0)) == "clear"
+  tab.click("Odile")
+  expect color(tab, "#marks", position(:ropeyard).plus(0.0, -22.0)) == "clear"
+}
+
+test "a click finds its street when the map is zoomed in" {
+  tab = open_game()
+  tab.click("Zoom in")
+  click_map(tab, middle_of("Bell Street"))
+  expect tab.texts(css(".sheet h2")) == ["Bell Street"]
+}
+
+test "dragging the zoomed map doesn't choose the street under the pointer" {
+  tab = open_game()
+  tab.click("Zoom in")
+  point_on_map(tab, middle_of("Bell Street"))
+  tab.pointer_down()
+  point_on_map(tab, middle_of("Bell Street").plus(40.0, 0.0))
+  tab.pointer_up()
+  expect tab.count(css(".sheet")) == 0 and tab.is_visible("Kit & Dara")
+}
