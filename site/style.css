@@ -74,8 +74,10 @@ li { margin: 0 }
 .desk { contain: size; display: flex; flex-direction: column; gap: 0.5rem; padding: 0.3rem 0 0.6rem; font-size: 0.875rem }
 .desk h2 { font: 700 1.35rem var(--font-heading); letter-spacing: 0 }
 .desk [role="tablist"] { flex: none }
-.scroller { --gap: 0.6rem; flex: 1; min-height: 0; margin: 0; padding: 2px; overflow-y: auto }
+.desk .stack { gap: 0.6rem }
+.scroller { flex: 1; min-height: 0; margin: 0; padding: 2px; overflow-y: auto }
 .sheet { display: grid; gap: 0.45rem; padding: 0.8rem; border: 1px solid var(--rule); border-radius: 12px; background: var(--cream) }
+.scene { display: block; flex: none; width: 100%; border-radius: 12px; box-shadow: 0 0 0 1px var(--rule) }
 .shop { color: var(--shop) }
 .desk small { color: var(--soft-ink); font-size: 0.78rem }
 

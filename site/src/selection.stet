@@ -7,6 +7,7 @@ import ./rules/town { Address }
 pub table Tab | label: Str {
   weddings    | "Weddings"
   paving      | "Paving"
+  cart        | "Cart"
 }
 
 pub var tab = Tab.weddings

@@ -14,7 +14,7 @@ pub table bed_color(surface: Surface) -> Str {
 }
 
 // The distance from one row of stones to the next.
-table row_spacing(surface: Surface) -> F64 {
+pub table row_spacing(surface: Surface) -> F64 {
   :rubble     => 7.0
   :cobbles    => 5.5
   :brick      => 8.0
@@ -41,7 +41,7 @@ pub fn draw_road(pen: Pen, curve: Curve, surface: Surface) {
 }
 
 // Draws one row of stones across a street that runs to the right. `chance` makes each differ.
-fn draw_row(pen: Pen, surface: Surface, chance: F64) {
+pub fn draw_row(pen: Pen, surface: Surface, chance: F64) {
   match surface {
     :rubble => {
       y = chance * 11.0 - 5.5

@@ -2,6 +2,7 @@
 import widgets/tabs
 import ../selection { Tab }
 import ./paving_office { PavingOffice }
+import ./stable { Stable }
 import ./wedding_list { WeddingList }
 
 pub view Desk() {
@@ -19,6 +20,7 @@ pub view Desk() {
       match selection.tab {
         :weddings => <WeddingList/>
         :paving => <PavingOffice/>
+        :cart => <Stable/>
       }
     </tabs.Panel>
   </section>
