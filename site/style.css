@@ -51,6 +51,9 @@ li { margin: 0 }
 .figures dd { font: 700 1.35rem/1.1 var(--font-heading) }
 .purse dd { color: var(--raspberry) }
 
+/* Toasts go over the sky, where they can't cover a button. */
+.toasts { --toasts-inset: 7.5rem auto auto 2rem; max-width: 15rem }
+
 /* The map and its keys */
 
 .map { position: relative; overflow: hidden; border-radius: 14px; box-shadow: 0 0 0 1px var(--rule), 0 3px 12px #43282b22 }
@@ -75,6 +78,10 @@ li { margin: 0 }
 .desk h2 { font: 700 1.35rem var(--font-heading); letter-spacing: 0 }
 .desk [role="tablist"] { flex: none }
 .desk .stack { gap: 0.6rem }
+.desk:focus { outline: none }
+.desk > footer { display: flex; align-items: center; justify-content: space-between; gap: 0.5rem; padding-top: 0.5rem; border-top: 1px solid var(--rule); font-weight: 700 }
+.desk > footer button { min-width: 10rem; min-height: 2.6rem; font-weight: 700 }
+.desk > footer button:not(.primary) { border: 1.5px solid var(--raspberry); background: var(--cream); color: var(--raspberry) }
 .scroller { flex: 1; min-height: 0; margin: 0; padding: 2px; overflow-y: auto }
 .sheet { display: grid; gap: 0.45rem; padding: 0.8rem; border: 1px solid var(--rule); border-radius: 12px; background: var(--cream) }
 .scene { display: block; flex: none; width: 100%; border-radius: 12px; box-shadow: 0 0 0 1px var(--rule) }
@@ -116,3 +123,10 @@ li { margin: 0 }
 .suggestions button { justify-content: space-between; width: 100%; padding: 0.7rem; background: var(--cream) }
 .bill li { display: flex; align-items: center; justify-content: space-between; padding: 0.45rem 0; border-top: 1px dashed var(--rule) }
 .bill span { display: grid }
+
+/* Saturday */
+
+.day { padding: 0.3rem 0 0.1rem }
+.close-up { margin: 0 }
+.close-up figcaption { margin-top: 0.4rem; color: var(--ink); font: italic 1.05rem var(--font-heading); text-align: center }
+.news { padding: 0.4rem 0.6rem; border-radius: 8px; background: var(--cream) }

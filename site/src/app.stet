@@ -1,3 +1,4 @@
+import widgets/dialog
 import widgets/toasts
 import ./play
 import ./rules/weddings { last_week }
@@ -10,6 +11,7 @@ view Page() {
     <Masthead/>
     <TownMap/>
     <Desk/>
+    <dialog.ConfirmDialog/>
     <toasts.ToastList/>
   </main>
 }

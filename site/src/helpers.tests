@@ -43,3 +43,14 @@ pub fn middle_of(name: Str) -> Point {
     lay_streets(2).first_where(laid => laid.name == name) else panic("there's no such street")
   curve_of(street).at(0.5)
 }
+
+// Spends £345 on paving, and books three tiers at the Opera and six at the Fish Hall.
+pub fn plan_first_week(tab: BrowserTab) {
+  pave(tab, "Pudding Lane (cobbles)")
+  pave(tab, "Herring Quay (cobbles)")
+  tab.click("Weddings")
+  tab.click("Kit & Dara")
+  tab.click("Book 3 tiers")
+  tab.click("Olive & Elio")
+  tab.click("Book 6 tiers")
+}

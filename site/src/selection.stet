@@ -46,3 +46,5 @@ pub fn return_to_wedding() {
   @street = none
   @tiers = max(@tiers, play.survey.offer(:you, chosen))
 }
+
+pub fn clear() { (@tab, @street, @venue) = (:weddings, none, none) }

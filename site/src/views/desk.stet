@@ -1,27 +1,69 @@
 // The panel beside the map, where the week is planned.
+import widgets/dialog
 import widgets/tabs
+import ../play
+import ../rules/bakeries { cakes_a_week }
 import ../selection { Tab }
 import ./paving_office { PavingOffice }
 import ./stable { Stable }
+import ./wedding_day { WeddingDay }
 import ./wedding_list { WeddingList }
 
 pub view Desk() {
-  <section class="desk" aria-label="Your desk">
-    <tabs.Tabs
-      id="desk"
-      aria-label="Your desk"
-      items={Tab.all}
-      selected={selection.tab}
-      on.select={selection.open(value)}
-    >
-      view label(tab) { {tab.label} }
-    </tabs.Tabs>
-    <tabs.Panel id="desk" class="scroller">
-      match selection.tab {
-        :weddings => <WeddingList/>
-        :paving => <PavingOffice/>
-        :cart => <Stable/>
-      }
-    </tabs.Panel>
+  <section class="desk" aria-label="Your desk" tabindex="-1">
+    if play.saturday is some(saturday) {
+      <WeddingDay report={saturday.report}/>
+    } else {
+      <Planner/>
+    }
   </section>
+}
+
+view Planner() {
+  live booked = play.game.cakes_booked()
+
+  <tabs.Tabs
+    id="desk"
+    aria-label="Your desk"
+    items={Tab.all}
+    selected={selection.tab}
+    on.select={selection.open(value)}
+  >
+    view label(tab) { {tab.label} }
+  </tabs.Tabs>
+  <tabs.Panel id="desk" class="scroller">
+    match selection.tab {
+      :weddings => <WeddingList/>
+      :paving => <PavingOffice/>
+      :cart => <Stable/>
+    }
+  </tabs.Panel>
+  <footer>
+    <p role="status">"{@booked} of {cakes_a_week} cakes booked"</p>
+    <button
+      class.primary={@booked == cakes_a_week}
+      on.click={if event.click_count < 2 { send_cart() }}
+    >
+      if @booked == 0 { "Skip this week" } else { "Deliver!" }
+    </button>
+  </footer>
+}
+
+action send_cart() {
+  skip if running
+
+  if play.game.cakes_booked() == 0 {
+    detail = "You’ve booked no weddings, so you’ll earn nothing."
+    if not await dialog.confirm(
+      "Skip this week?",
+      detail: detail,
+      accept: "Skip it",
+      decline: "Keep planning",
+    ) {
+      return
+    }
+  }
+
+  selection.clear()
+  play.end_week()
 }

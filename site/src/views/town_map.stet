@@ -4,6 +4,7 @@ import extra/zoomable { Zoomable }
 import ../drawing/geometry { Curve, Point, map_width }
 import ../drawing/marks { draw_advice, draw_balloon, draw_proposal, draw_street_name }
 import ../drawing/picking { Target, target_at }
+import ../drawing/procession { draw_procession }
 import ../drawing/roads { draw_road }
 import ../drawing/shading { shade }
 import ../drawing/shapes { Pen, fresh_pen }
@@ -19,7 +20,9 @@ pub view TownMap() {
   <section class="town" aria-label="The town">
     <ShadingKey/>
     <Zoomable label="The town" class="map" most={3.0}>
-      <div class="layers"><TownLayer/><MarksLayer/></div>
+      <div class="layers">
+        <TownLayer/>if play.saturday is none { <MarksLayer/> } else { <CartsLayer/> }
+      </div>
     </Zoomable>
     <SurfaceKey/>
   </section>
@@ -65,6 +68,18 @@ view MarksLayer() {
     on.pointerleave={@hovered = none}
     on.click={choose(event)}
   ></canvas>
+}
+
+view CartsLayer() {
+  task paint {
+    restart on play.minute
+
+    await next_draw()
+    pen = fresh_pen(document.element("canvas#marks"), map_width) else return
+    draw_procession(pen, play.game.streets, play.runs, play.minute)
+  }
+
+  <canvas id="marks" width="2200" height="1560" aria-hidden="true"></canvas>
 }
 
 fn target_under(event: PointerEvent) -> Target? {
