@@ -130,3 +130,13 @@ li { margin: 0 }
 .close-up { margin: 0 }
 .close-up figcaption { margin-top: 0.4rem; color: var(--ink); font: italic 1.05rem var(--font-heading); text-align: center }
 .news { padding: 0.4rem 0.6rem; border-radius: 8px; background: var(--cream) }
+
+/* The league */
+
+.standings p { display: flex; justify-content: space-between }
+.bar { height: 6px; margin: 2px 0; border-radius: 3px; background: var(--paper) }
+.bar div { height: 100%; border-radius: inherit; background: var(--shop) }
+.rosettes { display: grid; grid-template-columns: repeat(3, 1fr); gap: 0.4rem; font-size: 0.78rem; line-height: 1.25; text-align: center }
+.rosettes li { position: relative; display: grid; justify-items: center; gap: 0.25rem; padding: 0.5rem; border: 1px dashed #cdb592; border-radius: 12px; color: var(--soft-ink) }
+.rosettes svg { width: 1.6rem; height: 1.6rem }
+.rosettes .won { border: 1px solid #c98f1c; background: var(--gold); color: var(--ink) }

@@ -1,10 +1,17 @@
 // The page tests all play in the town of seed 2, and their figures are worked out from its streets.
-import test_tabs { BrowserTab, css, open_tab }
+import json
+import test_tabs { BrowserTab, css, open_blank_tab }
 import ./drawing/geometry { Point, curve_of, map_width, position }
+import ./rules/history { History, Move }
 import ./rules/streets { lay_streets }
 import ./rules/town { Address }
 
-pub fn open_game() -> BrowserTab { open_tab("/") }
+pub fn open_game(moves: List<Move> = []) -> BrowserTab {
+  tab = open_blank_tab()
+  tab.store(:local, "season", json.encode(History { seed: 2, moves }))
+  tab.visit("/")
+  tab
+}
 
 fn map_scale(tab: BrowserTab) -> F64 { tab.bounding_box(css("#town")).width / map_width }
 

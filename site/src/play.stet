@@ -1,15 +1,19 @@
-// The game that's being played.
-import ./rules/carts { Tiers, Upgrade }
+// The game that's being played, which is saved after every move.
+import storage
 import ./rules/game { Game, Report }
+import ./rules/history { History, Move, make_move }
 import ./rules/timetable { last_minute, schedule }
-import ./rules/town { Address }
 
 const minutes_a_second = 4.0
 
 // A week is settled the moment that it ends. Its wedding day is then shown in the town as it was.
 pub data Saturday { town: Game, report: Report }
 
-var latest = Game(2)
+var first_town = new_town()
+live saved = storage.slot("season", @first_town, on.outside_change: follow_other_tab())
+
+var history = @saved.value
+var latest = @history.replay()
 pub var saturday: Saturday? = none
 pub var minute = 0.0
 
@@ -18,17 +22,37 @@ pub live survey = @game.survey()
 pub live runs = schedule(@saturday?.report.deliveries else [])
 pub live are_carts_out = @minute < last_minute(@runs)
 
-pub fn book(venue: Address, tiers: Tiers) { _ = @latest.book(venue, tiers) }
+fn new_town() -> History { History { seed: Random.below(1_000_000) } }
 
-pub fn cancel(venue: Address) { _ = @latest.cancel(venue) }
+fn follow_other_tab() { resume(@saved.value) }
 
-pub fn pave(id: Int) -> Bool { @latest.pave(id) }
+fn resume(from: History) {
+  @history = from
+  @latest = from.replay()
+  @saturday = none
+}
 
-pub fn buy(upgrade: Upgrade) { _ = @latest.buy(upgrade) }
+pub fn start_again(in_same_town: Bool) {
+  resume(if in_same_town { History { seed: @history.seed } } else { new_town() })
+  @saved.set(@history)
+}
+
+pub fn make(move: Move) -> ignorable Bool {
+  if not make_move(edit @latest, move) { return false }
+  record(move)
+  true
+}
+
+// This saves the whole history, so that a save that failed leaves no gap in the next.
+fn record(move: Move) {
+  @history.moves.push(move)
+  @saved.set(@history)
+}
 
 pub fn end_week() {
   town = copy @latest
   @saturday = Saturday { town, report: @latest.end_week() }
+  record(:end_week)
   @minute = 0.0
   if Window.matches_media("(prefers-reduced-motion: reduce)") { hurry_carts() }
 }

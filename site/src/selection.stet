@@ -8,6 +8,7 @@ pub table Tab | label: Str {
   weddings    | "Weddings"
   paving      | "Paving"
   cart        | "Cart"
+  rivals      | "Rivals"
 }
 
 pub var tab = Tab.weddings

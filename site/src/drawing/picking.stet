@@ -6,6 +6,7 @@ import ./geometry { Point, balloon_position, curve_of, position }
 pub type Target = wedding(Address) | street(Int)
 
 pub fn target_at(game: Game, point: Point) -> Target? {
+  if game.is_over { return none }
   for wedding in game.weddings {
     is_on_balloon = balloon_position(wedding.venue).distance(point) < 24.0
     if is_on_balloon or is_on_landmark(wedding.venue, point) { return :wedding(wedding.venue) }

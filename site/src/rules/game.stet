@@ -20,6 +20,7 @@ pub type Game {
   pub readonly is_over: Bool = false,
   pub readonly streets: List<Street>,
   pub readonly weddings: List<Wedding> = [],
+  pub readonly delivered: List<Delivery> = [],
   pub readonly you: Bakery = Bakery { shop: :you, purse: starting_purse },
   pub readonly bruno: Bakery = Bakery { shop: :bruno, purse: starting_purse },
   pub readonly odile: Bakery = Bakery { shop: :odile, purse: starting_purse },
@@ -155,6 +156,7 @@ pub fn Game.end_week(edit self) -> Report {
 
   var report = Report { deliveries: @deliveries() }
   @weddings = []
+  @delivered.extend(report.deliveries)
   @you.earn(earnings_of(:you, report.deliveries))
   @bruno.earn(earnings_of(:bruno, report.deliveries))
   @odile.earn(earnings_of(:odile, report.deliveries))

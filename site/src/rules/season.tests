@@ -1,11 +1,13 @@
 // Whole seasons, played by a simple strategy.
+import ./advice { advise }
 import ./bakeries { Bakery }
 import ./carts { Tiers, Upgrade }
 import ./game { Game }
+import ./honors { Rosette, has_won }
 import ./paving { with_paved }
 import ./streets { Street }
 import ./town { Shop, venues }
-import ./weddings { list_price }
+import ./weddings { grand_wedding, list_price }
 
 fn book_the_best(edit game: Game) {
   survey = game.survey()
@@ -62,4 +64,22 @@ test "nobody's reach ever shrinks in a season" {
       expect venues.all(venue => after.of(shop).at(venue) >= before.of(shop).at(venue))
     }
   }
+}
+
+test "a season that ends with the Countess's cake can win every rosette" {
+  var game = Game(2)
+  while not game.is_over {
+    for upgrade in Upgrade.all { _ = game.week < 12 and game.buy(upgrade) }
+    if game.you.cart.extra_tiers() > 0 { pave_the_best(edit game) }
+    if game.week == 12 and advise(game, grand_wedding, 7) is :needs_paving(works) {
+      for id in works.too_rough { expect game.pave(id) }
+    }
+
+    expect not has_won(game, :countess) and not has_won(game, :top_takings)
+    book_the_best(edit game)
+    _ = game.end_week()
+  }
+
+  expect Rosette.all.all(rosette => has_won(game, rosette))
+  expect not Rosette.all.any(rosette => has_won(play(2, false, false), rosette))
 }

@@ -4,6 +4,7 @@ import widgets/tabs
 import ../play
 import ../rules/bakeries { cakes_a_week }
 import ../selection { Tab }
+import ./league { League, Results }
 import ./paving_office { PavingOffice }
 import ./stable { Stable }
 import ./wedding_day { WeddingDay }
@@ -13,6 +14,8 @@ pub view Desk() {
   <section class="desk" aria-label="Your desk" tabindex="-1">
     if play.saturday is some(saturday) {
       <WeddingDay report={saturday.report}/>
+    } else if play.game.is_over {
+      <Results on.again={play.start_again(value)}/>
     } else {
       <Planner/>
     }
@@ -36,14 +39,12 @@ view Planner() {
       :weddings => <WeddingList/>
       :paving => <PavingOffice/>
       :cart => <Stable/>
+      :rivals => <League/>
     }
   </tabs.Panel>
   <footer>
     <p role="status">"{@booked} of {cakes_a_week} cakes booked"</p>
-    <button
-      class.primary={@booked == cakes_a_week}
-      on.click={if event.click_count < 2 { send_cart() }}
-    >
+    <button class.primary={@booked == cakes_a_week} on.click={send_cart()}>
       if @booked == 0 { "Skip this week" } else { "Deliver!" }
     </button>
   </footer>

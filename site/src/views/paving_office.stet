@@ -107,7 +107,7 @@ fn gain_words(venues: Int) -> Text {
 }
 
 fn order_paving(id: Int) {
-  if not play.pave(id) { return }
+  if not play.make(:pave(id)) { return }
   toasts.show("{play.game.streets[id].name} is paved.", kind: :success, duration: 3s)
   selection.return_to_wedding()
 }

@@ -4,22 +4,14 @@ import ../drawing/cart_picture { Ride }
 import ../drawing/shapes { fresh_pen }
 import ../drawing/street_scene { draw_street_scene, scene_width }
 import ../play
-import ../rules/carts { Cart, Upgrade }
+import ../rules/carts { Cart, Surface, Upgrade }
 import ./words { pounds, tier_count }
 
 pub view Stable() {
   live cart = play.game.you.cart
 
   <div class="stack">
-    <canvas
-      class="scene"
-      key={@cart.extra_tiers()}
-      width="720"
-      height="420"
-      role="img"
-      aria-label="Your cart, with {tier_count(@cart.carries(:cobbles))} on cobbles"
-      on.mount={paint(element, @cart)}
-    ></canvas>
+    <CartPortrait tiers={@cart.carries(:cobbles)} surface={:cobbles}/>
     for upgrade in Upgrade.all { <Offer cart={@cart} upgrade={upgrade}/> }
     <small>
       "Each step adds a tier on every street, up to seven. Unlike paving, it helps only you."
@@ -27,8 +19,21 @@ pub view Stable() {
   </div>
 }
 
-fn paint(canvas: HTMLCanvasElement, cart: Cart) {
-  ride = Ride { shop: :you, cart, tiers: cart.carries(:cobbles), surface: :cobbles }
+pub view CartPortrait(tiers: Int, surface: Surface) {
+  live ride = Ride { shop: :you, cart: play.game.you.cart, tiers, surface }
+
+  <canvas
+    class="scene"
+    key={@ride.cart.extra_tiers()}
+    width="720"
+    height="420"
+    role="img"
+    aria-label="Your cart, with {tier_count(tiers)} aboard"
+    on.mount={paint(element, @ride)}
+  ></canvas>
+}
+
+fn paint(canvas: HTMLCanvasElement, ride: Ride) {
   draw_street_scene(fresh_pen(canvas, scene_width) else return, ride)
 }
 
@@ -44,7 +49,7 @@ view Offer(cart: Cart, upgrade: Upgrade) {
       <button
         class="primary"
         disabled={price > play.game.you.purse}
-        on.click={if event.click_count < 2 { play.buy(upgrade) }}
+        on.click={if event.click_count < 2 { play.make(:buy(upgrade)) }}
       >
         if upgrade == :springs { "Fit" } else { "Hire" }
         " for {pounds(price)}"

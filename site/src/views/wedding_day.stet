@@ -41,8 +41,7 @@ pub view WeddingDay(report: Report) {
         "You earned {pounds(earnings_of(:you, report.deliveries))}."
       }
     </p>
-    // This button appears under the one that ended the week, so it ignores a double click's second
-    // half.
+    // The second half of a double click on Skip ahead would otherwise close the report.
     <button
       autofocus
       class.primary={not play.are_carts_out}

@@ -73,7 +73,7 @@ view Details(wedding: Wedding) {
       none => {}
     }
     if wedding.booking is not none {
-      <button on.click={play.cancel(wedding.venue)}>"Cancel the booking"</button>
+      <button on.click={play.make(:cancel(wedding.venue))}>"Cancel the booking"</button>
     }
   </div>
 }
@@ -129,7 +129,7 @@ view Quote(wedding: Wedding, delivery: Delivery) {
   if not play.game.has_room_for(wedding) {
     <p class="obstacles">"Your oven is full. Cancel another booking to take this one."</p>
   } else if wedding.booking?.tiers != delivery.tiers {
-    <button class="primary" on.click={play.book(wedding.venue, delivery.tiers)}>
+    <button class="primary" on.click={play.make(:book(wedding.venue, delivery.tiers))}>
       if wedding.booking is none { "Book " } else { "Change to " }
       {tier_count(delivery.tiers)}
     </button>

@@ -1,0 +1,51 @@
+import test_tabs { css, open_blank_tab, open_tab }
+import ./helpers { open_game, pave, plan_first_week, purse }
+
+with test_tabs
+
+test "a first visit's town and moves survive a reload" {
+  tab = open_tab("/")
+  tab.click("Paving")
+  tab.click(css(".suggestions li:first-child button"))
+  tab.click(css(".sheet .primary"))
+  tab.click("Weddings")
+  (weddings, left) = (tab.texts(css(".weddings li")), purse(tab))
+  tab.reload()
+  expect tab.texts(css(".weddings li")) == weddings and purse(tab) == left and left != "£350"
+}
+
+test "a reload while the carts are out pays for the week just once" {
+  tab = open_game()
+  plan_first_week(tab)
+  tab.click("Deliver!")
+  tab.reload()
+  expect tab.texts(css(".figures dd")) == ["2 of 12", "£789", "£794"]
+}
+
+test "two tabs share one game, and can't spend the same money" {
+  (first, second) = (open_game(), open_tab("/"))
+  second.click("Paving")
+  second.type("Street", "Toll Street (cobbles)")
+  pave(first, "Pudding Lane (cobbles)")
+  expect second.is_disabled("Pave it for £200")
+  pave(second, "Herring Quay (cobbles)")
+  expect purse(first) == "£5"
+}
+
+test "a damaged save gives a new game" {
+  tab = open_blank_tab()
+  tab.store(:local, "season", "crumbs")
+  tab.visit("/")
+  expect tab.texts(css(".figures dd")) == ["1 of 12", "£0", "£350"]
+}
+
+test "the game goes on when it can't be saved, and the next save catches up" {
+  tab = open_game()
+  tab.set_storage_full(true)
+  plan_first_week(tab)
+  expect purse(tab) == "£5" and tab.is_visible("2 of 2 cakes booked")
+  tab.set_storage_full(false)
+  tab.click("Cancel the booking")
+  tab.reload()
+  expect purse(tab) == "£5" and tab.is_visible("1 of 2 cakes booked")
+}

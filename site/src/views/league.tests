@@ -1,0 +1,29 @@
+import test_tabs { css }
+import ../helpers { open_game }
+import ../rules/history { Move }
+
+with test_tabs
+
+test "the league ranks the shops by takings" {
+  tab = open_game(moves: [:pave(2), :book(:fish_hall, 6), :end_week])
+  tab.click("Rivals")
+  expect tab.texts(css(".standings p"))[0] == "You £634"
+  expect tab.texts(css(".standings small"))[0] == "Bare axle, Cousin Pip, £829 to spend"
+  expect tab.count(css(".won")) == 0
+}
+
+test "the table gives each shop's limit at a venue" {
+  tab = open_game()
+  tab.click("Rivals")
+  expect tab.texts(css("tbody td")).filter(cell => cell != "")[..4] == ["Abbey", "2", "2", "3"]
+}
+
+test "an idle season is lost, and the same town can be tried again" {
+  tab = open_game(moves: List.filled(11, Move.end_week))
+  expect tab.texts(css(".best"))[0] == "Out of reach"
+  for step in ["Skip this week", "Skip it", "Skip ahead", "See the results"] { tab.click(step) }
+  expect tab.has_text(css(".day"), "takes the cake") and tab.count(css(".won")) == 0
+  expect tab.texts(css(".standings p"))[2] == "You £0"
+  tab.click("Replay this town")
+  expect tab.texts(css(".figures dd")) == ["1 of 12", "£0", "£350"] and tab.is_visible("Kit & Dara")
+}
