@@ -140,3 +140,34 @@ li { margin: 0 }
 .rosettes li { position: relative; display: grid; justify-items: center; gap: 0.25rem; padding: 0.5rem; border: 1px dashed #cdb592; border-radius: 12px; color: var(--soft-ink) }
 .rosettes svg { width: 1.6rem; height: 1.6rem }
 .rosettes .won { border: 1px solid #c98f1c; background: var(--gold); color: var(--ink) }
+
+/* Hints and help */
+
+.note { margin: 0 0 0.5rem; padding: 0.5rem 0.75rem; border-radius: 12px; background: #fbdcd8; font-size: 0.82rem }
+.countess { display: flex; align-items: center; gap: 0.75rem; margin: 0.5rem 0 0; background: #f9e2ad }
+.countess svg { flex: none; width: 1.6rem; height: 1.6rem; color: #9a6a0c }
+.options { display: flex; gap: 0.4rem }
+.options button { border: 1px solid var(--rule); background: var(--cream) }
+dialog { background: var(--cream); color: var(--ink) }
+.help { width: 36rem }
+.help h2 { font: 700 1.7rem var(--font-heading) }
+.help dl { display: block }
+.help dt { margin-top: 0.7rem; color: var(--raspberry); font: 700 1.15rem var(--font-heading) }
+
+/* On a narrow screen, the desk goes under the map and the whole page scrolls. */
+@media (max-width: 56rem) {
+  .game { grid-template-columns: minmax(0, 1fr); padding: 0 0.6rem }
+  .masthead { justify-content: space-between; gap: 0.25rem 0.5rem; padding: 0.4rem 0 }
+  .masthead h1 { width: 100%; font-size: 1.45rem }
+  .figures { gap: 0.8rem }
+  .figures dd { font-size: 1.1rem }
+  .options button, .shops button { padding: 0.3rem 0.55rem; font-size: 0.78rem }
+  .ramp span { display: none }
+  .ramp li { width: 1.4rem }
+  .surface-key { justify-content: center; font-size: 0.72rem }
+  .surface-key canvas { width: 1.7rem }
+  .desk { contain: none; padding-bottom: 0 }
+  .desk > footer { position: sticky; bottom: 0; padding-bottom: 0.5rem; background: var(--paper) }
+  .details { scroll-margin-bottom: 4.5rem }
+  .scroller { overflow: visible }
+}

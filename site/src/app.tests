@@ -1,6 +1,6 @@
 import test_tabs { css }
 import ./drawing/geometry { position }
-import ./helpers { color, ground, open_game }
+import ./helpers { color, ground, open_game, purse }
 
 with test_tabs
 
@@ -25,4 +25,36 @@ test "each address also has a shaded disc for every shop" {
   tab = open_game()
   discs = [-27.0, 8.0, 27.0].map(x => color(tab, "#town", position(:dairy).plus(x, 13.0)))
   expect discs == ["#8fc6e3", "#fbe6c8", "#f0e3e6"]
+}
+
+test "the help opens and closes" {
+  tab = open_game()
+  tab.click("How to play")
+  expect tab.is_visible("The roughest street sets the limit")
+  tab.press("escape")
+  expect not tab.is_visible("The roughest street sets the limit")
+}
+
+test "a new game is only started after asking, even while the carts are out" {
+  tab = open_game(moves: [:pave(2), :book(:fish_hall, 6)])
+  for step in ["Deliver!", "New game", "Cancel"] { tab.click(step) }
+  expect purse(tab) == "£195"
+  for step in ["New game", "Start over"] { tab.click(step) }
+  expect purse(tab) == "£350" and tab.is_visible("0 of 2 cakes booked")
+}
+
+test "every tab of the desk fits a phone" {
+  tab = open_game()
+  tab.resize(360, 740)
+  for step in ["Olive & Elio", "Paving", "Cart", "Rivals"] {
+    tab.click(step)
+    expect not tab.overflows_horizontally(css("html"))
+  }
+}
+
+test "random clicking never breaks the page" {
+  set_time_limit(120s)
+  tab = open_game()
+  tab.set_frame_rate(2)
+  tab.run_random_steps(80)
 }

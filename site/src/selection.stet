@@ -48,4 +48,8 @@ pub fn return_to_wedding() {
   @tiers = max(@tiers, play.survey.offer(:you, chosen))
 }
 
-pub fn clear() { (@tab, @street, @venue) = (:weddings, none, none) }
+task clear_each_week {
+  restart on play.game.seed, play.game.week
+
+  (@tab, @street, @venue) = (:weddings, none, none)
+}

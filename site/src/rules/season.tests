@@ -69,12 +69,8 @@ test "nobody's reach ever shrinks in a season" {
 test "a season that ends with the Countess's cake can win every rosette" {
   var game = Game(2)
   while not game.is_over {
-    for upgrade in Upgrade.all { _ = game.week < 12 and game.buy(upgrade) }
+    for upgrade in Upgrade.all { _ = game.buy(upgrade) }
     if game.you.cart.extra_tiers() > 0 { pave_the_best(edit game) }
-    if game.week == 12 and advise(game, grand_wedding, 7) is :needs_paving(works) {
-      for id in works.too_rough { expect game.pave(id) }
-    }
-
     expect not has_won(game, :countess) and not has_won(game, :top_takings)
     book_the_best(edit game)
     _ = game.end_week()

@@ -53,6 +53,7 @@ view Planner() {
 action send_cart() {
   skip if running
 
+  weddings = copy play.game.weddings
   if play.game.cakes_booked() == 0 {
     detail = "You’ve booked no weddings, so you’ll earn nothing."
     if not await dialog.confirm(
@@ -65,6 +66,6 @@ action send_cart() {
     }
   }
 
-  selection.clear()
-  play.end_week()
+  // Another tab may have moved the game on while the question was open.
+  if play.game.weddings == weddings { play.end_week() }
 }

@@ -127,7 +127,7 @@ view ShadingKey() {
       }
     </div>
     <div class="ramp">
-      "Tallest cake, in tiers"
+      <span>"Tallest cake, in tiers"</span>
       <ol>
         for limit in 1..=most_tiers {
           <li class.deep={limit >= 6} style.background-color={shade(@shown, limit)}>"{limit}"</li>

@@ -4,11 +4,17 @@ import ../play
 import ../rules/advice { Roadworks }
 import ../rules/carts { Tiers }
 import ../rules/deliveries { Delivery }
-import ../rules/weddings { Wedding, standing }
+import ../rules/weddings { Wedding, grand_fee, last_week, standing }
 import ../selection
 import ./words { pounds, tier_count }
 
 pub view WeddingList() {
+  if play.game.week == 1 {
+    <p class="note">
+      <b>"Tall cakes pay, but cobbles topple them. "</b>
+      "Open a wedding and pick a locked tier to see which street is in the way. Pave it, book two cakes, and deliver!"
+    </p>
+  }
   <ul class="weddings">
     for wedding in play.game.weddings {
       is_open = selection.venue == wedding.venue
@@ -18,6 +24,13 @@ pub view WeddingList() {
       </li>
     }
   </ul>
+  if play.game.week < last_week {
+    <p class="note countess">
+      <Icon name={icons.crown}/>
+      "In week {last_week}, the Countess offers {pounds(grand_fee)} for seven tiers at the Castle. "
+      "So far you could bring {play.survey.you.at(:castle)}."
+    </p>
+  }
 }
 
 view Heading(wedding: Wedding, is_open: Bool) {
@@ -61,7 +74,7 @@ view Heading(wedding: Wedding, is_open: Bool) {
 }
 
 view Details(wedding: Wedding) {
-  <div class="details">
+  <div id="details" class="details" on.mount={Window.scroll_into_view("details")}>
     <Ladder wedding={wedding}/>
     <Competition wedding={wedding}/>
     match selection.advice {

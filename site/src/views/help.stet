@@ -1,0 +1,37 @@
+import widgets/dialog
+import ../rules/bakeries { cakes_a_week }
+import ../rules/deliveries { tipping_minutes }
+import ../rules/weddings { grand_fee, last_week }
+import ./words { pounds }
+
+pub view Help(on.close) {
+  <dialog.Dialog class="help" aria-label="How to play" on.close={on.close()}>
+    <h2>"How to play"</h2>
+    <p>
+      "You have {last_week} weeks to take more money than Bruno or Odile. Spending doesn’t count against you."
+    </p>
+    <dl>
+      <dt>"The roughest street sets the limit"</dt>
+      <dd>
+        "The three numbers at each address are the tallest cakes that Bruno, you and Odile can bring "
+        "there. They always hold, since a driver takes the quickest route that’s smooth enough."
+      </dd>
+      <dt>"Book {cakes_a_week} weddings a week"</dt>
+      <dd>
+        "Each heart shows how many tiers a couple wants. Taller cakes pay far more, and so do venues "
+        "up the hill. A fee drops by a quarter if a rival can match your cake, and by half if they "
+        "can beat it. Each minute under {tipping_minutes} on the road earns a 1% tip."
+      </dd>
+      <dt>"Pave for everyone, or improve your own cart"</dt>
+      <dd>
+        "Click a street to see what paving it would open up. Rivals chip in only if it extends their "
+        "own reach. Springs and drivers cost more, but add a tier everywhere, for you alone."
+      </dd>
+      <dt>"Get ready for the Countess"</dt>
+      <dd>
+        "She marries at the Castle in the last week, and offers {pounds(grand_fee)} for seven tiers."
+      </dd>
+    </dl>
+    <button class="primary" on.click={on.close()}>"To the ovens!"</button>
+  </dialog.Dialog>
+}
