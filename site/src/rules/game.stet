@@ -120,8 +120,12 @@ pub fn Game.deliveries(self) -> List<Delivery> {
   claim every wedding in @weddings { is_kept(wedding, result) }
   claim every delivery in result { is_well_driven(delivery, @streets, @bakery(delivery.shop)) }
 
+  survey = @survey()
+  richest_first = @weddings.sorted_by(wedding => -survey.worth_to_rivals(wedding))
   var deliveries = List<Delivery>()
-  for wedding in @weddings {
+  for at, wedding in richest_first {
+    invariant every done in richest_first[..at] { is_kept(done, deliveries) }
+
     if wedding.booking is some(booking) {
       deliveries.push(deliver(@streets, @you, wedding, booking))
     } else if rival_delivery(@streets, @bruno, @odile, wedding, deliveries) is some(delivery) {

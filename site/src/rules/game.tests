@@ -54,7 +54,7 @@ test "the week's end pays the fee and the tip, less the driver's cut" {
   report = game.end_week()
 
   // The fee is £1,100, and the three-minute trip earns a tip of 22%.
-  expect report.deliveries[0].route == [game.id_of("Pudding Lane")]
+  expect report.deliveries.last()?.route == [game.id_of("Pudding Lane")]
   expect game.you.takings == 1100 + 242 - 110
   expect game.you.purse == 1000 - 190 - 600 + 1232
   expect game.week == 2 and game.cakes_booked() == 0
@@ -63,4 +63,10 @@ test "the week's end pays the fee and the tip, less the driver's cut" {
 test "the rivals take the weddings that are left, two each at most" {
   deliveries = plain_game(:brick).deliveries()
   expect deliveries.map(made => (made.shop, made.tiers)) == [(:bruno, 3), (:bruno, 3), (:odile, 3)]
+}
+
+test "the rivals pass over the poorest weddings" {
+  // Neither can bring more than two tiers to the Opera or the Fish Hall, which are listed first.
+  taken = Game(2).deliveries().map(made => made.wedding.venue)
+  expect taken == [:cloister, :bandstand, :dairy, :villa_rosa]
 }

@@ -3,7 +3,7 @@ import ./game { Game }
 test "a cart follows each route in turn, whichever way its streets are listed" {
   var game = Game(2)
   expect game.book(:opera, 2) and game.book(:fish_hall, 2)
-  runs = schedule(game.deliveries())
+  runs = schedule(game.deliveries()).filter(run => run.delivery.shop == :you)
 
   // The Opera is eight minutes away. Herring Quay takes five, and is listed from the Fish Hall.
   expect current_run(runs, :you, 12.9) == runs[0] and current_run(runs, :you, 13.0) == runs[1]
