@@ -60,6 +60,7 @@ li { margin: 0 }
 .layers { position: relative; width: 100% }
 .layers canvas { display: block; width: 100% }
 .layers canvas + canvas { position: absolute; inset: 0 }
+.map .zoomable-buttons { inset: 0.5rem 0.5rem auto auto }
 .pointing { cursor: pointer }
 
 .shading-key, .surface-key { display: flex; flex-wrap: wrap; align-items: center; justify-content: space-between; gap: 0.3rem 0.75rem; padding: 0.5rem 0; font-size: 0.8rem }
@@ -151,7 +152,7 @@ li { margin: 0 }
 dialog { background: var(--cream); color: var(--ink) }
 .help { width: 36rem }
 .help h2 { font: 700 1.7rem var(--font-heading) }
-.help dl { display: block }
+.help dl { display: block; margin-bottom: 1rem }
 .help dt { margin-top: 0.7rem; color: var(--raspberry); font: 700 1.15rem var(--font-heading) }
 
 /* On a narrow screen, the desk goes under the map and the whole page scrolls. */

@@ -14,9 +14,9 @@ test "the ground is shaded by the chosen shop's limit at each address" {
   tab = open_game()
 
   // Flagstones lead from the player to the Customs House, and from Bruno to the Dairy.
-  expect ground(tab, :customs_house) == "#f6a0a8" and ground(tab, :dairy) == "#fbe6c8"
+  expect ground(tab, :customs_house) == "#fab3a5" and ground(tab, :dairy) == "#fbe6c8"
   tab.click("Bruno")
-  expect ground(tab, :customs_house) == "#e2eedd" and ground(tab, :dairy) == "#8fc6e3"
+  expect ground(tab, :customs_house) == "#e2eedd" and ground(tab, :dairy) == "#9dcfe6"
   tab.click("Odile")
   expect ground(tab, :hermitage) == "#e0cbec"
 }
@@ -24,7 +24,7 @@ test "the ground is shaded by the chosen shop's limit at each address" {
 test "each address also has a shaded disc for every shop" {
   tab = open_game()
   discs = [-27.0, 8.0, 27.0].map(x => color(tab, "#town", position(:dairy).plus(x, 13.0)))
-  expect discs == ["#8fc6e3", "#fbe6c8", "#f0e3e6"]
+  expect discs == ["#9dcfe6", "#fbe6c8", "#f0e3e6"]
 }
 
 test "the help opens and closes" {

@@ -4,7 +4,7 @@ import ./rules/game { Game, Report }
 import ./rules/history { History, Move, make_move }
 import ./rules/timetable { last_minute, schedule }
 
-const minutes_a_second = 4.0
+const minutes_a_second = 3.0
 
 // A week is settled the moment that it ends. Its wedding day is then shown in the town as it was.
 pub data Saturday { town: Game, report: Report }

@@ -43,7 +43,7 @@ pub fn draw_cake(pen: Pen, shop: Shop, tiers: Int, lean: F64) {
     half = 32.0 - 3.8 * F64(tier)
     pen.rotate(lean)
     pen.translate(0, -14)
-    box(pen, shade(shop, 4), -half, 0.0, 2.0 * half, 14.0, 3.0)
+    box(pen, shade(shop, 5), -half, 0.0, 2.0 * half, 14.0, 3.0)
     outline(pen, ink, 1.3)
     box(pen, "white", 0.7 - half, 0.7, 2.0 * half - 1.4, 4.5, 2.0)
     drips = 8 - tier

@@ -20,7 +20,12 @@ pub fn Point.toward(self, other: Point, fraction: F64) -> Point {
 
 pub fn position(address: Address) -> Point { Point(F64(address.x), F64(address.y)) }
 
-pub fn balloon_position(venue: Address) -> Point { position(venue).plus(38.0, -44.0) }
+// A balloon floats to the right of its venue, unless it would hide a street there.
+pub fn balloon_position(venue: Address) -> Point {
+  is_on_left = venue is :belfry | :dairy | :guildhall | :market | :windmill | :tithe_barn
+    | :orangery | :wine_press | :old_baths
+  position(venue).plus(if is_on_left { -38.0 } else { 38.0 }, -44.0)
+}
 
 // A street's line on the map, which is a quadratic curve.
 pub data Curve { start: Point, control: Point, end: Point }

@@ -15,8 +15,10 @@ import ./town_picture { draw_name }
 
 // A balloon shows how many tiers the couple wants, and turns green once they're booked.
 pub fn draw_balloon(pen: Pen, wedding: Wedding, is_raised: Bool) {
-  placed(pen, balloon_position(wedding.venue), scale: if is_raised { 1.3 } else { 1.0 }, () => {
-    line(pen, ink, 1.0, [(0.0, 16.0), (-4.0, 26.0), (-14.0, 33.0)])
+  at = balloon_position(wedding.venue)
+  knot = at.toward(position(wedding.venue), 0.5)
+  line(pen, ink, 1.0, [(at.x, at.y + 16.0), (knot.x, knot.y + 12.0)])
+  placed(pen, at, scale: if is_raised { 1.3 } else { 1.0 }, () => {
     pen.begin_path()
     pen.move_to(0, 18)
     pen.bezier_curve_to(-34, -4, -14, -27, 0, -11)

@@ -4,7 +4,7 @@ import ../rules/streets { Street }
 import ../rules/timetable { Run, cheering_minutes, current_run }
 import ../rules/town { Shop }
 import ./cart_picture { Ride, draw_cake, draw_cart }
-import ./geometry { Point, balloon_position, curve_of }
+import ./geometry { Point, balloon_position, curve_of, map_height, map_width }
 import ./marks { draw_balloon, draw_route }
 import ./shapes { Pen, box, gold, placed }
 import ./street_scene { draw_street_scene }
@@ -12,6 +12,8 @@ import ./street_scene { draw_street_scene }
 const confetti_colors: List<Text> = ["#e8364f", "#f4b942", "#3d8d55", "#66a4da", "white"]
 
 pub fn draw_procession(pen: Pen, streets: [Street], runs: [Run], minute: F64) {
+  // The town fades a little, so that the carts stand out.
+  box(pen, "#fffaf070", 0.0, 0.0, map_width, map_height)
   if current_run(runs, :you, minute) is some(run) and minute < run.arrives() {
     draw_route(pen, streets, run.delivery.route, gold)
   }
@@ -20,7 +22,7 @@ pub fn draw_procession(pen: Pen, streets: [Street], runs: [Run], minute: F64) {
   for shop in Shop.all.reversed() {
     run = current_run(runs, shop, minute) else continue
     spot = run.spot_at(streets, minute) else continue
-    placed(pen, curve_of(spot.street).at(spot.fraction), scale: 0.48, () => {
+    placed(pen, curve_of(spot.street).at(spot.fraction), scale: 0.56, () => {
       if spot.is_heading_left { pen.scale(-1, 1) }
       pen.translate(-40, 10)
       draw_cart(pen, ride_at(streets, run, minute))
@@ -34,7 +36,7 @@ fn draw_venue(pen: Pen, run: Run, minute: F64) {
   at = balloon_position(delivery.wedding.venue)
   placed(
     pen,
-    at.plus(8.0, 40.0),
+    at.plus(0.0, 40.0),
     scale: 0.6,
     () => draw_cake(pen, delivery.shop, delivery.tiers, 0.0),
   )

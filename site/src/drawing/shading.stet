@@ -1,5 +1,6 @@
 // Shows the tallest cake that each shop can deliver to each address.
 import browser
+import ../rules/carts { most_tiers }
 import ../rules/quotes { Survey }
 import ../rules/reach { Limit, Reach }
 import ../rules/town { Address, Shop }
@@ -8,15 +9,15 @@ import ./shapes { Pen, blob, cream, disc, figure, ink, outline }
 
 // Each shop's shades run from plain sponge, for one tier, to its own icing, for seven.
 const raspberry: List<Literal> = [
-  "#f7f3e4", "#fbe6c8", "#fbc9b8", "#f6a0a8", "#ea7595", "#cf4175", "#a31f56",
+  "#f7f3e4", "#fbe6c8", "#fcd0ab", "#fab3a5", "#f796a5", "#ea739c", "#cb4483",
 ]
 
 const blueberry: List<Literal> = [
-  "#f7f3e4", "#e2eedd", "#bbe0e0", "#8fc6e3", "#66a4da", "#3977c0", "#22509b",
+  "#f7f3e4", "#e2eedd", "#bbe0e0", "#9dcfe6", "#80b8e6", "#649ade", "#4575c8",
 ]
 
 const violet: List<Literal> = [
-  "#f7f3e4", "#f0e3e6", "#e0cbec", "#c9a8e6", "#ad85d9", "#8a57c2", "#63339c",
+  "#f7f3e4", "#f0e3e6", "#e0cbec", "#d0b3ea", "#bd9ae4", "#a77fd9", "#875ac4",
 ]
 
 pub fn shade(shop: Shop, limit: Limit) -> Literal {
@@ -28,7 +29,11 @@ pub fn shade(shop: Shop, limit: Limit) -> Literal {
   }
 }
 
-pub fn color_of(shop: Shop) -> Literal { shade(shop, 7) }
+pub table color_of(shop: Shop) -> Str {
+  :you   => "#a31f56"
+  :bruno => "#22509b"
+  :odile => "#63339c"
+}
 
 pub fn draw_plots(pen: Pen, shop: Shop, reach: Reach) {
   for address in Address.all {
@@ -44,6 +49,6 @@ pub fn draw_limits(pen: Pen, address: Address, survey: Survey, shown: Shop) {
     (radius, size) = if shop == shown { (12.0, 16) } else { (8.5, 12) }
     disc(pen, shade(shop, limit), at.x, at.y, radius)
     outline(pen, color_of(shop), 1.6)
-    figure(pen, if limit >= 6 { "white" } else { ink }, "{limit}", at.x, at.y, size)
+    figure(pen, if limit == most_tiers { "white" } else { ink }, "{limit}", at.x, at.y, size)
   }
 }

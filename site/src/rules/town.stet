@@ -4,7 +4,7 @@
 pub table Neighborhood | label: Str       | generosity: Int {
   harbor               | "Harborside"     | 100
   old_town             | "Old Town"       | 110
-  vineyards            | "The Vineyards"  | 130
+  vineyards            | "the Vineyards"  | 130
   abbey_close          | "Abbey Close"    | 130
   heights              | "Castle Heights" | 170
 }

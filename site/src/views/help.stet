@@ -29,7 +29,7 @@ pub view Help(on.close) {
       </dd>
       <dt>"Get ready for the Countess"</dt>
       <dd>
-        "She marries at the Castle in the last week, and offers {pounds(grand_fee)} for seven tiers."
+        "She marries at the Castle in the last week, and offers up to {pounds(grand_fee)} for seven tiers."
       </dd>
     </dl>
     <button class="primary" on.click={on.close()}>"To the ovens!"</button>

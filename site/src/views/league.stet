@@ -88,10 +88,10 @@ view LimitsTable() {
   })
 
   live columns = [
-    data_table.column("venue", "Venue"),
-    data_table.column("bruno", "Bruno", numeric: true),
-    data_table.column("you", "You", numeric: true),
-    data_table.column("odile", "Odile", numeric: true),
+    data_table.column("venue", "Venue", width: 124),
+    data_table.column("bruno", "Bruno", width: 80, numeric: true),
+    data_table.column("you", "You", width: 70, numeric: true),
+    data_table.column("odile", "Odile", width: 80, numeric: true),
   ]
   live limits =
     data_table.table(@rows, row => row.venue, @columns, default_sort: "venue", is_paged: false)

@@ -68,7 +68,7 @@ view StreetCard(id: Int) {
       <Estimate id={id}/>
     }
   </div>
-  <button class="ghost" on.click={selection.choose_street(none)}>
+  <button class="link" on.click={selection.choose_street(none)}>
     "See the surveyor’s suggestions"
   </button>
 }

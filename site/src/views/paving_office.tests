@@ -14,7 +14,7 @@ test "paving costs what the estimate says, and changes the map and the fees" {
     == ["No gain in reach", "No gain in reach", "Taller cakes at 6 venues"]
   expect tab.texts(css(".bill li > b:last-child")) == ["£190", "£0", "£0", "£190"]
   tab.click("Pave it for £190")
-  expect purse(tab) == "£160" and ground(tab, :opera) == "#f6a0a8"
+  expect purse(tab) == "£160" and ground(tab, :opera) == "#fab3a5"
 
   // Paving has also taken a minute off Pudding Lane.
   expect tab.is_visible("7 min by Pudding Lane → Broad Street")

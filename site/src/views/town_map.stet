@@ -62,7 +62,7 @@ view MarksLayer() {
     id="marks"
     width="2200"
     height="1560"
-    aria-hidden="true"
+    role="presentation"
     class.pointing={@hovered is not none}
     on.pointermove={@hovered = target_under(event)}
     on.pointerleave={@hovered = none}
@@ -130,7 +130,9 @@ view ShadingKey() {
       <span>"Tallest cake, in tiers"</span>
       <ol>
         for limit in 1..=most_tiers {
-          <li class.deep={limit >= 6} style.background-color={shade(@shown, limit)}>"{limit}"</li>
+          <li class.deep={limit == most_tiers} style.background-color={shade(@shown, limit)}>
+            "{limit}"
+          </li>
         }
       </ol>
     </div>

@@ -28,7 +28,7 @@ pub view WeddingDay(report: Report) {
     if not play.are_carts_out {
       for (shop, investment) in report.investments key shop {
         <p class="news shop-{shop.name}">
-          <b class="shop">{shop.label}</b> " {news(shop, investment)}"
+          <b class="shop">{shop.label}</b> " {news(investment)}"
         </p>
       }
     }
@@ -104,7 +104,7 @@ view Arrival(run: Run) {
   </li>
 }
 
-fn news(shop: Shop, investment: Investment) -> Text {
+fn news(investment: Investment) -> Text {
   match investment {
     :pave(id) => "is paving {play.game.streets[id].name}, which you can use too."
     :buy(:springs) => "is fitting better springs."

@@ -15,7 +15,7 @@ test "the cart drives its route, and each cake is paid for as it arrives" {
   expect tab.count(css(".arrivals .shop-you > b")) == 0
   wait(1s)
   expect tab.texts(css(".arrivals .shop-you > b")) == ["£155"]
-  wait(15s)
+  wait(20s)
   expect tab.is_visible("On to week 2")
 }
 

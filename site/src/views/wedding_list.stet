@@ -27,7 +27,7 @@ pub view WeddingList() {
   if play.game.week < last_week {
     <p class="note countess">
       <Icon name={icons.crown}/>
-      "In week {last_week}, the Countess offers {pounds(grand_fee)} for seven tiers at the Castle. "
+      "In week {last_week}, the Countess offers up to {pounds(grand_fee)} for seven tiers at the Castle. "
       "So far you could bring {play.survey.you.at(:castle)}."
     </p>
   }
@@ -118,6 +118,10 @@ view Competition(wedding: Wedding) {
   live offer = play.survey.offer(@rival, wedding)
 
   <p class="competition">
+    area = wedding.venue.neighborhood
+    if area.generosity > 100 and not wedding.is_grand {
+      "Fees are {area.generosity - 100}% higher in {area.label}. "
+    }
     if wedding.booking?.tiers == selection.tiers {
       "This fee is agreed, whatever the rivals do."
     } else {
@@ -155,7 +159,7 @@ view Quote(wedding: Wedding, delivery: Delivery) {
 view Obstacles(works: Roadworks) {
   <div class="obstacles">
     <p>
-      "Every route is too rough for {tier_count(selection.tiers)}. The cheapest cure is {pounds(works.price)} of paving:"
+      "Every route is too rough for {tier_count(selection.tiers)}. The cheapest cure is {pounds(works.price)} of paving, less any rival’s share:"
     </p>
     for id in works.too_rough {
       <button class="small" on.click={selection.choose_street(id)}>

@@ -17,7 +17,9 @@ test "an open wedding shows its fees, its route and its earnings" {
   tab.click("Bea & Jude")
   expect tab.texts(css(".ladder small")) == ["£19", "£39", "£117"]
   expect tab.texts(css(".ladder .locked b")) == ["3"]
-  expect tab.is_visible("Bruno can bring 3 tiers, so the fee is halved.")
+  expect tab.is_visible(
+    "Fees are 30% higher in the Vineyards. Bruno can bring 3 tiers, so the fee is halved."
+  )
   expect tab.is_visible("19 min by Herring Quay → Rope Walk → Oar Lane → Milk Lane")
   expect tab.is_visible("£39 fee + £2 tip for speed = £41")
 }
