@@ -49,3 +49,12 @@ test "the game goes on when it can't be saved, and the next save catches up" {
   tab.reload()
   expect purse(tab) == "£5" and tab.is_visible("1 of 2 cakes booked")
 }
+
+test "a week that another tab has already ended isn't skipped again" {
+  (first, second) = (open_game(), open_tab("/"))
+  second.click("Skip this week")
+  for step in ["Skip this week", "Skip it"] { first.click(step) }
+  second.click("Skip it")
+  second.reload()
+  expect second.is_visible("2 of 12")
+}

@@ -41,6 +41,10 @@ pub fn Cart.carries(self, surface: Surface) -> Tiers {
   min(surface.tiers + @extra_tiers(), most_tiers)
 }
 
+claim every cart: Cart {
+  every surface: Surface { cart.carries(:paved) >= cart.carries(surface) }
+}
+
 // The improved cart and the price of the improvement, or none if that part is already the best.
 pub fn Cart.upgraded(self, upgrade: Upgrade) -> (Cart, Int)? {
   claim if result is some((cart, price)) { cart.extra_tiers() == @extra_tiers() + 1 and price > 0 }

@@ -61,13 +61,19 @@ pub spec fn is_as_smooth(after: [Street], before: [Street]) -> Bool {
   }
 }
 
-pub proof fn paving_never_reduces_reach(streets: [Street], id: Int, bakery: Bakery, end: Address) {
-  require 0 <= id < streets.size
-  claim bakery.reach(with_paved(streets, id)).at(end) >= bakery.reach(streets).at(end)
+// Paving any number of streets leaves every shop's limit at every address at least as high.
+pub proof fn paving_never_reduces_reach(
+  after: [Street],
+  before: [Street],
+  bakery: Bakery,
+  end: Address,
+) {
+  require is_as_smooth(after, before)
+  claim bakery.reach(after).at(end) >= bakery.reach(before).at(end)
 
-  limit = bakery.reach(streets).at(end)
+  limit = bakery.reach(before).at(end)
   if limit > 0 {
-    stays_possible(with_paved(streets, id), streets, bakery.trip(limit, end), bakery.cart)
+    stays_possible(after, before, bakery.trip(limit, end), bakery.cart)
   }
 }
 

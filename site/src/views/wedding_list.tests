@@ -49,3 +49,18 @@ test "a third wedding has to wait for a cancellation" {
   tab.click("Book 2 tiers")
   expect tab.texts(css(".booked .who b")) == ["Olive & Elio", "Bea & Jude"]
 }
+
+test "the reminder about the Countess gives the player's own limit at the Castle" {
+  tab = open_game(moves: [:pave(2), :book(:fish_hall, 6), :end_week, :buy(:driver)])
+  expect tab.has_text(css(".countess"), "So far you could bring 3.")
+}
+
+test "an agreed fee stands when paving lets a rival match the cake" {
+  // Herring Quay opens the Fish Hall to the player, and then Tar Alley opens it to Bruno.
+  tab = open_game(moves: [:pave(2), :book(:fish_hall, 4), :pave(7)])
+  expect tab.texts(css(".booked .best b")) == ["£200"]
+  tab.click("Olive & Elio")
+  expect tab.texts(css(".ladder small"))[3] == "£200"
+  tab.click("Cancel the booking")
+  expect tab.texts(css(".ladder small"))[3] == "£150"
+}
