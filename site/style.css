@@ -47,7 +47,12 @@ li { margin: 0 }
 .masthead h1 { font-size: 1.75rem; letter-spacing: 0; margin-right: auto }
 .masthead h1 i { color: var(--raspberry); font-weight: 400 }
 .figures { display: flex; gap: 1.75rem }
-.figures dt { color: var(--soft-ink); font-size: 0.68rem; letter-spacing: 0.07em; text-transform: uppercase }
+.figures dt {
+  color: var(--soft-ink);
+  font-size: 0.68rem;
+  letter-spacing: 0.07em;
+  text-transform: uppercase;
+}
 .figures dd { font: 700 1.35rem/1.1 var(--font-heading) }
 .purse dd { color: var(--raspberry) }
 
@@ -56,16 +61,37 @@ li { margin: 0 }
 
 /* The map and its keys */
 
-.map { position: relative; overflow: hidden; border-radius: 14px; box-shadow: 0 0 0 1px var(--rule), 0 3px 12px #43282b22 }
+.map {
+  position: relative;
+  overflow: hidden;
+  border-radius: 14px;
+  box-shadow: 0 0 0 1px var(--rule), 0 3px 12px #43282b22;
+}
 .layers { position: relative; width: 100% }
 .layers canvas { display: block; width: 100% }
 .layers canvas + canvas { position: absolute; inset: 0 }
 .map .zoomable-buttons { inset: 0.5rem 0.5rem auto auto }
 .pointing { cursor: pointer }
 
-.shading-key, .surface-key { display: flex; flex-wrap: wrap; align-items: center; justify-content: space-between; gap: 0.3rem 0.75rem; padding: 0.5rem 0; font-size: 0.8rem }
+.shading-key, .surface-key {
+  display: flex;
+  flex-wrap: wrap;
+  align-items: center;
+  justify-content: space-between;
+  gap: 0.3rem 0.75rem;
+  padding: 0.5rem 0;
+  font-size: 0.8rem;
+}
 .shops, .ramp, .surface-key li { display: flex; align-items: center; gap: 0.4rem }
-.shops button { min-height: 0; padding: 0.3rem 0.9rem; border: 1.5px solid var(--shop); border-radius: 2rem; background: var(--cream); color: var(--shop); font-weight: 700 }
+.shops button {
+  min-height: 0;
+  padding: 0.3rem 0.9rem;
+  border: 1.5px solid var(--shop);
+  border-radius: 2rem;
+  background: var(--cream);
+  color: var(--shop);
+  font-weight: 700;
+}
 .shops button[aria-pressed="true"] { background: var(--shop); color: white }
 .ramp ol { display: flex; overflow: hidden; border-radius: 1rem; box-shadow: 0 0 0 1px var(--rule) }
 .ramp li { width: 1.7rem; line-height: 1.5rem; text-align: center; font-weight: 700 }
@@ -75,17 +101,49 @@ li { margin: 0 }
 
 /* The desk is as tall as the map beside it, and scrolls inside that. */
 
-.desk { contain: size; display: flex; flex-direction: column; gap: 0.5rem; padding: 0.3rem 0 0.6rem; font-size: 0.875rem }
+.desk {
+  contain: size;
+  display: flex;
+  flex-direction: column;
+  gap: 0.5rem;
+  padding: 0.3rem 0 0.6rem;
+  font-size: 0.875rem;
+}
 .desk h2 { font: 700 1.35rem var(--font-heading); letter-spacing: 0 }
 .desk [role="tablist"] { flex: none }
 .desk .stack { gap: 0.6rem }
 .desk:focus { outline: none }
-.desk > footer { display: flex; align-items: center; justify-content: space-between; gap: 0.5rem; padding-top: 0.5rem; border-top: 1px solid var(--rule); font-weight: 700 }
+.desk > footer {
+  display: flex;
+  align-items: center;
+  justify-content: space-between;
+  gap: 0.5rem;
+  padding-top: 0.5rem;
+  border-top: 1px solid var(--rule);
+  font-weight: 700;
+}
 .desk > footer button { min-width: 10rem; min-height: 2.6rem; font-weight: 700 }
-.desk > footer button:not(.primary) { border: 1.5px solid var(--raspberry); background: var(--cream); color: var(--raspberry) }
+.desk > footer button:not(.primary) {
+  border: 1.5px solid var(--raspberry);
+  background: var(--cream);
+  color: var(--raspberry);
+}
 .scroller { flex: 1; min-height: 0; margin: 0; padding: 2px; overflow-y: auto }
-.sheet { display: grid; gap: 0.45rem; padding: 0.8rem; border: 1px solid var(--rule); border-radius: 12px; background: var(--cream) }
-.scene { display: block; flex: none; width: 100%; border-radius: 12px; box-shadow: 0 0 0 1px var(--rule) }
+.sheet {
+  display: grid;
+  gap: 0.45rem;
+  padding: 0.8rem;
+  border: 1px solid var(--rule);
+  border-radius: 12px;
+  background: var(--cream);
+}
+.scene {
+  display: block;
+  flex: none;
+  width: 100%;
+  border-radius: 12px;
+  box-shadow: 0 0 0 1px var(--rule);
+}
 .shop { color: var(--shop) }
 .desk small { color: var(--soft-ink); font-size: 0.78rem }
 
@@ -95,41 +153,99 @@ li { margin: 0 }
 .weddings > li { border: 1px solid var(--rule); border-radius: 12px; background: var(--cream) }
 .weddings > .open { border-color: var(--raspberry) }
 .weddings > .booked { border-color: #3d7d4e; background: #f1f7e6 }
-.heading { display: flex; align-items: center; gap: 0.7rem; width: 100%; padding: 0.35rem 0.75rem; border-radius: 12px }
+.heading {
+  display: flex;
+  align-items: center;
+  gap: 0.7rem;
+  width: 100%;
+  padding: 0.35rem 0.75rem;
+  border-radius: 12px;
+}
 .who, .best { display: grid; text-align: left }
 .who b { font: 700 1.1rem/1.2 var(--font-heading) }
 .best { margin-left: auto; text-align: right; white-space: nowrap }
 .booked .best small, .confirmed { color: #2c6a3d; font-weight: 700 }
 
-.cake { display: flex; flex: none; flex-direction: column; align-items: center; justify-content: end; height: 44px; width: 40px; border-bottom: 2px solid var(--soft-ink) }
+.cake {
+  display: flex;
+  flex: none;
+  flex-direction: column;
+  align-items: center;
+  justify-content: end;
+  height: 44px;
+  width: 40px;
+  border-bottom: 2px solid var(--soft-ink);
+}
 .cake span { height: 6px; border: 1px solid #d5c0a5; border-bottom: 0; border-radius: 3px 3px 0 0 }
 .cake .iced { border-color: var(--raspberry); background: #f6a0a8 }
 
 .details { display: grid; gap: 0.45rem; padding: 0.2rem 0.75rem 0.75rem; font-size: 0.82rem }
 .ladder { display: flex; gap: 3px }
-.ladder button { flex: 1; display: grid; gap: 0; justify-items: center; min-width: 0; padding: 0.25rem 0; border: 1px solid #cdb592; background: white }
+.ladder button {
+  flex: 1;
+  display: grid;
+  gap: 0;
+  justify-items: center;
+  min-width: 0;
+  padding: 0.25rem 0;
+  border: 1px solid #cdb592;
+  background: white;
+}
 .ladder b { display: flex; align-items: center; gap: 2px; font-size: 1rem }
 .ladder svg { width: 0.7rem; height: 0.7rem }
 .ladder small { color: inherit; font-size: 0.7rem }
 .ladder .locked { border-style: dashed; background: none; color: var(--soft-ink) }
-.ladder [aria-pressed="true"] { border-color: var(--ink); background: var(--gold); color: var(--ink) }
+.ladder [aria-pressed="true"] {
+  border-color: var(--ink);
+  background: var(--gold);
+  color: var(--ink);
+}
 .competition { color: var(--soft-ink) }
-.confirmed { display: flex; align-items: center; justify-content: center; gap: 0.3rem; min-height: 2.25rem }
+.confirmed {
+  display: flex;
+  align-items: center;
+  justify-content: center;
+  gap: 0.3rem;
+  min-height: 2.25rem;
+}
 .obstacles button { border: 1px solid var(--ink); background: white; font-weight: 700 }
-.obstacles { display: flex; flex-wrap: wrap; gap: 0.35rem; padding: 0.5rem 0.6rem; border-radius: 8px; background: #fbe6c8 }
+.obstacles {
+  display: flex;
+  flex-wrap: wrap;
+  gap: 0.35rem;
+  padding: 0.5rem 0.6rem;
+  border-radius: 8px;
+  background: #fbe6c8;
+}
 
 /* Paving */
 
 .suggestions { display: grid; gap: 0.4rem }
-.suggestions button { justify-content: space-between; width: 100%; padding: 0.7rem; background: var(--cream) }
-.bill li { display: flex; align-items: center; justify-content: space-between; padding: 0.45rem 0; border-top: 1px dashed var(--rule) }
+.suggestions button {
+  justify-content: space-between;
+  width: 100%;
+  padding: 0.7rem;
+  background: var(--cream);
+}
+.bill li {
+  display: flex;
+  align-items: center;
+  justify-content: space-between;
+  padding: 0.45rem 0;
+  border-top: 1px dashed var(--rule);
+}
 .bill span { display: grid }
 
 /* Saturday */
 
 .day { padding: 0.3rem 0 0.1rem }
 .close-up { margin: 0 }
-.close-up figcaption { margin-top: 0.4rem; color: var(--ink); font: italic 1.05rem var(--font-heading); text-align: center }
+.close-up figcaption {
+  margin-top: 0.4rem;
+  color: var(--ink);
+  font: italic 1.05rem var(--font-heading);
+  text-align: center;
+}
 .news { padding: 0.4rem 0.6rem; border-radius: 8px; background: var(--cream) }
 
 /* The league */
@@ -137,15 +253,43 @@ li { margin: 0 }
 .standings p { display: flex; justify-content: space-between }
 .bar { height: 6px; margin: 2px 0; border-radius: 3px; background: var(--paper) }
 .bar div { height: 100%; border-radius: inherit; background: var(--shop) }
-.rosettes { display: grid; grid-template-columns: repeat(3, 1fr); gap: 0.4rem; font-size: 0.78rem; line-height: 1.25; text-align: center }
-.rosettes li { position: relative; display: grid; justify-items: center; gap: 0.25rem; padding: 0.5rem; border: 1px dashed #cdb592; border-radius: 12px; color: var(--soft-ink) }
+.rosettes {
+  display: grid;
+  grid-template-columns: repeat(3, 1fr);
+  gap: 0.4rem;
+  font-size: 0.78rem;
+  line-height: 1.25;
+  text-align: center;
+}
+.rosettes li {
+  position: relative;
+  display: grid;
+  justify-items: center;
+  gap: 0.25rem;
+  padding: 0.5rem;
+  border: 1px dashed #cdb592;
+  border-radius: 12px;
+  color: var(--soft-ink);
+}
 .rosettes svg { width: 1.6rem; height: 1.6rem }
 .rosettes .won { border: 1px solid #c98f1c; background: var(--gold); color: var(--ink) }
 
 /* Hints and help */
 
-.note { margin: 0 0 0.5rem; padding: 0.5rem 0.75rem; border-radius: 12px; background: #fbdcd8; font-size: 0.82rem }
-.countess { display: flex; align-items: center; gap: 0.75rem; margin: 0.5rem 0 0; background: #f9e2ad }
+.note {
+  margin: 0 0 0.5rem;
+  padding: 0.5rem 0.75rem;
+  border-radius: 12px;
+  background: #fbdcd8;
+  font-size: 0.82rem;
+}
+.countess {
+  display: flex;
+  align-items: center;
+  gap: 0.75rem;
+  margin: 0.5rem 0 0;
+  background: #f9e2ad;
+}
 .countess svg { flex: none; width: 1.6rem; height: 1.6rem; color: #9a6a0c }
 .options { display: flex; gap: 0.4rem }
 .options button { border: 1px solid var(--rule); background: var(--cream) }
