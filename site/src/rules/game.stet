@@ -102,7 +102,7 @@ pub fn Game.pave(edit self, id: Int) -> Bool {
   bill = @bill(id)
   if bill.you > @you.purse { return false }
 
-  proof still_honored(@weddings, with_paved(@streets, id), @streets, @you, @you)
+  proof still_honored(@weddings, with_paved(@streets, id), @streets, @you)
   @you.purse -= bill.you
   @bruno.purse -= bill.bruno
   @odile.purse -= bill.odile
@@ -113,9 +113,7 @@ pub fn Game.pave(edit self, id: Int) -> Bool {
 pub fn Game.buy(edit self, upgrade: Upgrade) -> Bool {
   claim result or identical(self, old self)
 
-  is_bought = @you.buy(upgrade)
-  proof still_honored(@weddings, @streets, @streets, @you, old @you)
-  is_bought
+  @you.buy(upgrade)
 }
 
 // The deliveries that would be made if the week ended now.
@@ -179,24 +177,17 @@ pub fn Game.end_week(edit self) -> Report {
   report
 }
 
-proof fn still_honored(
-  weddings: [Wedding],
-  after: [Street],
-  before: [Street],
-  now: Bakery,
-  was: Bakery,
-) {
-  require can_honor(weddings, before, was) and is_as_smooth(after, before)
-  require now.shop == was.shop and now.cart.extra_tiers() >= was.cart.extra_tiers()
-  claim can_honor(weddings, after, now)
+proof fn still_honored(weddings: [Wedding], after: [Street], before: [Street], bakery: Bakery) {
+  require can_honor(weddings, before, bakery) and is_as_smooth(after, before)
+  claim can_honor(weddings, after, bakery)
 
   prove every wedding in weddings {
     if wedding.booking is some(booking) {
-      is_possible(after, now.trip(booking.tiers, wedding.venue))
+      is_possible(after, bakery.trip(booking.tiers, wedding.venue))
     }
   } by {
     if wedding.booking is some(booking) {
-      stays_possible(after, before, was.trip(booking.tiers, wedding.venue), now.cart)
+      stays_possible(after, before, bakery.trip(booking.tiers, wedding.venue))
     }
   }
 }

@@ -72,18 +72,16 @@ pub proof fn paving_never_reduces_reach(
   claim bakery.reach(after).at(end) >= bakery.reach(before).at(end)
 
   limit = bakery.reach(before).at(end)
-  if limit > 0 {
-    stays_possible(after, before, bakery.trip(limit, end), bakery.cart)
-  }
+  if limit > 0 { stays_possible(after, before, bakery.trip(limit, end)) }
 }
 
-// A trip that was possible still is, after any paving and any upgrade to the cart.
-pub proof fn stays_possible(after: [Street], before: [Street], trip: Trip, cart: Cart) {
-  require is_as_smooth(after, before) and cart.extra_tiers() >= trip.cart.extra_tiers()
-  claim if is_possible(before, trip) { is_possible(after, Trip { ..trip, cart }) }
+// A trip that was possible still is, after any paving.
+pub proof fn stays_possible(after: [Street], before: [Street], trip: Trip) {
+  require is_as_smooth(after, before)
+  claim if is_possible(before, trip) { is_possible(after, trip) }
 
   prove every route: Route {
-    if arrives_whole(before, trip, route) { arrives_whole(after, Trip { ..trip, cart }, route) }
+    if arrives_whole(before, trip, route) { arrives_whole(after, trip, route) }
   } by {
     still_leads(after, before, route, trip.start, trip.end)
   }

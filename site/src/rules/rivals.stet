@@ -16,7 +16,7 @@ pub type Investment = pave(street: Int) | buy(Upgrade)
 pub fn invest(edit streets: List<Street>, edit rival: Bakery) -> Investment? {
   claim is_as_smooth(streets, old streets) and rival.shop == old rival.shop
   claim if result is some(:pave(id)) {
-    extends_reach(old streets, id, old rival)
+    extends_reach(old streets, id, old rival) and streets == with_paved(old streets, id)
   } else {
     streets == old streets
   }

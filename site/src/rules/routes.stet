@@ -39,11 +39,9 @@ pub fn cheapest_routes(streets: [Street], tolls: [Toll?], start: Address) -> Lis
 
   var best: List<Found?> = List.filled(Address.all.size, none)
   best[Int(start)] = Found { route: [], cost: 0 }
-  loop {
-    invariant is_sound(streets, tolls, start, best)
 
-    if not try_every_street(streets, tolls, start, edit best) { break }
-  }
+  // This is the Bellman-Ford search, which goes over the streets until none is a shortcut.
+  while try_every_street(streets, tolls, start, edit best) {}
 
   prove every end: Address {
     every other: Route {
@@ -98,9 +96,6 @@ fn try_every_street(
 
   var has_improved = false
   for id, street in streets {
-    invariant is_sound(streets, tolls, start, best)
-    invariant has_improved or every done in 0..id { is_settled(best, streets[done], tolls[done]) }
-
     toll = tolls[id] else continue
     from = if is_shortcut(best, street.from, street.to, toll) { street.from } else { street.to }
     to = street.other_end(from)

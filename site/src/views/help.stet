@@ -8,7 +8,8 @@ pub view Help(on.close) {
   <dialog.Dialog class="help" aria-label="How to play" on.close={on.close()}>
     <h2>"How to play"</h2>
     <p>
-      "You have {last_week} weeks to take more money than Bruno or Odile. Spending doesn’t count against you."
+      "You have {last_week} weeks to take more money than Bruno or Odile. "
+      "Spending doesn’t count against you."
     </p>
     <dl>
       <dt>"The roughest street sets the limit"</dt>

@@ -33,7 +33,8 @@ view Suggestions() {
   live best = best_streets(play.game)
 
   <p>
-    "Paving is permanent, and anyone may drive on it. A rival who gains by it will pay up to a third of the bill."
+    "Paving is permanent, and anyone may drive on it. "
+    "A rival who gains by it will pay up to a third of the bill."
   </p>
   <h2>"The surveyor suggests"</h2>
   if @best.is_empty() { <p>"No one street would extend your reach just now."</p> }
@@ -63,7 +64,8 @@ view StreetCard(id: Int) {
       </p>
     } else {
       <p>
-        "Your cart can carry {tier_count(@cart.carries(@street.surface))} over its {@street.surface.name}, or {@cart.carries(:paved)} once it’s paved."
+        "Your cart can carry {tier_count(@cart.carries(@street.surface))} over its "
+        "{@street.surface.name}, or {@cart.carries(:paved)} once it’s paved."
       </p>
       <Estimate id={id}/>
     }

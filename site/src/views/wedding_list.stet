@@ -12,7 +12,8 @@ pub view WeddingList() {
   if play.game.week == 1 {
     <p class="note">
       <b>"Tall cakes pay, but cobbles topple them. "</b>
-      "Open a wedding and pick a locked tier to see which street is in the way. Pave it, book two cakes, and deliver!"
+      "Open a wedding and pick a locked tier to see which street is in the way. "
+      "Pave it, book two cakes, and deliver!"
     </p>
   }
   <ul class="weddings">
@@ -159,7 +160,8 @@ view Quote(wedding: Wedding, delivery: Delivery) {
 view Obstacles(works: Roadworks) {
   <div class="obstacles">
     <p>
-      "Every route is too rough for {tier_count(selection.tiers)}. The cheapest cure is {pounds(works.price)} of paving, less any rival’s share:"
+      "Every route is too rough for {tier_count(selection.tiers)}. "
+      "The cheapest cure is {pounds(works.price)} of paving, less any rival’s share:"
     </p>
     for id in works.too_rough {
       <button class="small" on.click={selection.choose_street(id)}>
