@@ -15,7 +15,8 @@ test "the league ranks the shops by takings" {
 test "the table gives each shop's limit at a venue" {
   tab = open_game()
   tab.click("Rivals")
-  expect tab.texts(css("tbody td")).filter(cell => cell != "")[..4] == ["Abbey", "2", "2", "3"]
+  cells = tab.texts(css("tbody td")).filter(cell => cell != "")
+  expect cells[..4] == ["Abbey", "2", "2", "3"] and cells[28..32] == ["Dairy", "4", "2", "2"]
 }
 
 test "an idle season is lost, and the same town can be tried again" {

@@ -25,6 +25,8 @@ test "paving costs what the estimate says, and changes the map and the fees" {
 test "a rival who gains splits the bill" {
   tab = open_game()
   tab.click("Paving")
+  tab.type("Street", "Tar Alley (rubble)")
+  expect tab.texts(css(".bill li > b:last-child")) == ["£225", "£50", "£0", "£175"]
   tab.type("Street", "Encore Street (rubble)")
   expect tab.texts(css(".bill small"))
     == ["No gain in reach", "Taller cakes at 6 venues", "No gain in reach"]

@@ -1,4 +1,5 @@
 import test_tabs { BrowserTab, css, wait }
+import ../drawing/geometry { position }
 import ../helpers { color, middle_of, open_game, plan_first_week, purse }
 
 with test_tabs
@@ -60,4 +61,12 @@ test "what the news says of a rival shows in their limits next week" {
   tab.click("On to week 2")
   tab.click("Bruno")
   expect tab.is_visible("Cobbles 3 tiers")
+}
+
+test "the cart is drawn setting out from the bakery, even on a street that's listed the other way" {
+  tab = open_game(moves: [:book(:fish_hall, 2)])
+  tab.set_frame_rate(1)
+  tab.click("Deliver!")
+  donkey = position(:your_bakery).plus(-33.0, -10.0)
+  expect color(tab, "#marks", donkey) == "#9b918d"
 }
