@@ -90,6 +90,7 @@ pub fn Game.bill(self, id: Int) -> Bill {
 
 pub fn Game.pave(edit self, id: Int) -> Bool {
   claim result or identical(self, old self)
+  claim @weddings == old @weddings
   claim if @bruno.purse != old @bruno.purse { extends_reach(old @streets, id, old @bruno) }
   claim if @odile.purse != old @odile.purse { extends_reach(old @streets, id, old @odile) }
   claim if result {
@@ -112,6 +113,7 @@ pub fn Game.pave(edit self, id: Int) -> Bool {
 
 pub fn Game.buy(edit self, upgrade: Upgrade) -> Bool {
   claim result or identical(self, old self)
+  claim @weddings == old @weddings
 
   @you.buy(upgrade)
 }
