@@ -1,7 +1,28 @@
-import test_tabs { css }
-import ../helpers { open_game }
+import test_tabs { BrowserTab, css }
+import ../helpers { ground, open_game, pave, purse }
+import ../rules/history { Move }
+import ../rules/town { Address, Shop }
 
 with test_tabs
+
+// Paving Pudding Lane and Herring Quay, and delivering two cakes, leaves £794 to spend.
+const to_second_week: List<Move> = [
+  :pave(9), :pave(2), :book(:opera, 3), :book(:fish_hall, 6), :end_week,
+]
+
+fn fees(tab: BrowserTab) -> List<Text> { tab.texts(css(".ladder small")) }
+
+fn advised_streets(tab: BrowserTab) -> List<Text> { tab.texts(css(".obstacles button")) }
+
+fn competition(tab: BrowserTab) -> Text { tab.texts(css(".competition")).join("") }
+
+// How the map shades these addresses for each shop in turn.
+fn shading(tab: BrowserTab, addresses: [Address]) -> List<Text> {
+  Shop.all.flat_map(shop => {
+    tab.click(css(".shops .shop-{shop.name}"))
+    addresses.map(address => ground(tab, address))
+  })
+}
 
 test "each wedding is listed with the fee for the tallest cake that can get there" {
   tab = open_game()
@@ -63,4 +84,100 @@ test "an agreed fee stands when paving lets a rival match the cake" {
   expect tab.texts(css(".ladder small"))[3] == "£200"
   tab.click("Cancel the booking")
   expect tab.texts(css(".ladder small"))[3] == "£150"
+}
+
+test "a locked cake shows the halved fee that it books at once its street is paved" {
+  tab = open_game(moves: to_second_week)
+  tab.click("Basil & Felix")
+  expect fees(tab) == ["£15", "£30", "£90", "£100", "£240"]
+  tab.click("4 tiers")
+  expect advised_streets(tab) == ["Beacon Road"]
+  expect tab.has_text(css(".obstacles"), "£180 of paving") and purse(tab) == "£794"
+  expect competition(tab)
+    == "After the paving below, Odile could bring 5 tiers, so the fee would be halved."
+
+  tab.click("Beacon Road")
+  tab.click("Pave it for £155")
+  expect competition(tab) == "Odile can bring 5 tiers, so the fee is halved."
+  tab.click("Book 4 tiers")
+  expect tab.texts(css(".booked .best b")) == ["£100"]
+}
+
+test "a locked cake loses a quarter if its paving would let a rival match it" {
+  tab = open_game(moves: to_second_week)
+  tab.click("Bea & Kit")
+  tab.click("4 tiers")
+  expect fees(tab)[3] == "£165" and advised_streets(tab) == ["Bell Street"]
+  expect competition(tab).ends_with(
+    "After the paving below, Odile could match this cake, so the fee would be a quarter less."
+  )
+
+  tab.click("Bell Street")
+  tab.click(css(".sheet .primary"))
+  tab.click("Book 4 tiers")
+  expect tab.texts(css(".booked .best b")) == ["£165"]
+}
+
+test "each locked height goes by its own streets, whichever is picked" {
+  tab = open_game(moves: to_second_week)
+  tab.click("Mabel & Tess")
+  for tiers in 1..=6 {
+    tab.click(tier_count(tiers))
+    expect fees(tab) == ["£19", "£39", "£117", "£130", "£416", "£676"]
+    if tiers == 4 {
+      expect advised_streets(tab) == ["Almond Street", "Petal Street"]
+      expect competition(tab)
+        .ends_with("After the paving below, Odile could bring 6 tiers, so the fee would be halved.")
+    } else if tiers > 4 {
+      expect advised_streets(tab) == ["High Street", "Ink Street", "Petal Street"]
+      expect competition(tab).ends_with(
+        "After the paving below, no rival could match this cake, so it would earn the full fee."
+      )
+    }
+  }
+}
+
+test "looking at locked heights paves nothing and costs nothing" {
+  tab = open_game()
+  on_the_way: List<Address> = [:fish_hall, :ropeyard, :villa_rosa]
+  (shades, saved) = (shading(tab, on_the_way), tab.stored(:local, "season"))
+
+  tab.click("Ines & Rosa")
+  tab.click("4 tiers")
+  expect fees(tab)[3] == "£195"
+  expect advised_streets(tab) == ["Herring Quay", "Tar Alley", "Barrel Run"]
+  expect competition(tab).ends_with(
+    "After the paving below, Bruno could match this cake, so the fee would be a quarter less."
+  )
+
+  tab.click("Olive & Elio")
+  tab.click("6 tiers")
+  expect fees(tab)[5] == "£520"
+  expect purse(tab) == "£350" and tab.stored(:local, "season") == saved
+  expect shading(tab, on_the_way) == shades
+}
+
+test "a booked cake keeps its fee while the paving for a taller one lets a rival in" {
+  tab = open_game(moves: to_second_week)
+  tab.click("Basil & Felix")
+  tab.click("Book 3 tiers")
+  expect fees(tab)[2..4] == ["£90", "£100"]
+  pave(tab, "Beacon Road (brick)")
+  expect fees(tab)[2..4] == ["£90", "£100"]
+  tab.click("3 tiers")
+  expect competition(tab) == "This fee is agreed, whatever the rivals do."
+  tab.click("4 tiers")
+  tab.click("Change to 4 tiers")
+  expect tab.texts(css(".booked .best b")) == ["£100"]
+}
+
+test "a cake that needs a better cart shows the most it could earn, and nothing about rivals" {
+  tab = open_game(moves: List.filled(3, :end_week))
+  tab.click("Sami & Rosa")
+  tab.click("7 tiers")
+  expect fees(tab)[6] == "£1,300"
+  expect tab.has_text(css(".obstacles"), "Your cart needs springs or a steadier driver.")
+  expect competition(tab)
+    == "Fees are 30% higher in the Vineyards. "
+      + "Your cart needs improving first, and £1,300 is the most that this cake could earn."
 }
