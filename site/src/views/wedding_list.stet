@@ -4,7 +4,8 @@ import ../play
 import ../rules/advice { Roadworks }
 import ../rules/carts { Tiers }
 import ../rules/deliveries { Delivery }
-import ../rules/weddings { Wedding, grand_fee, last_week, standing }
+import ../rules/forecasts { Forecast, forecast }
+import ../rules/weddings { Wedding, grand_fee, last_week }
 import ../selection
 import ./words { pounds, tier_count }
 
@@ -108,31 +109,31 @@ view Ladder(wedding: Wedding) {
           "{tiers}"
           if tiers > @limit { <Icon name={icons.lock}/> }
         </b>
-        <small>{pounds(play.survey.fee(wedding, tiers))}</small>
+        <small>{pounds(forecast(play.game, wedding, tiers).fee)}</small>
       </button>
     }
   </div>
 }
 
 view Competition(wedding: Wedding) {
-  live rival = play.survey.challenger(wedding)
-  live offer = play.survey.offer(@rival, wedding)
-
   <p class="competition">
     area = wedding.venue.neighborhood
     if area.generosity > 100 and not wedding.is_grand {
       "Fees are {area.generosity - 100}% higher in {area.label}. "
     }
-    if wedding.booking?.tiers == selection.tiers {
-      "This fee is agreed, whatever the rivals do."
-    } else {
-      match standing(selection.tiers, @offer) {
-        :tallest => "No rival can match this cake, so it earns the full fee."
-        :matched => "{@rival.label} can match this cake, so the fee is a quarter less."
-        :beaten => "{@rival.label} can bring {tier_count(@offer)}, so the fee is halved."
-      }
-    }
+    {explain(forecast(play.game, wedding, selection.tiers))}
   </p>
+}
+
+fn explain(shown: Forecast) -> Text {
+  match shown.reason {
+    :agreed => "This fee is agreed, whatever the rivals do."
+    :today(best) => match best.standing {
+      :tallest => "No rival can match this cake, so it earns the full fee."
+      :matched => "{best.rival.label} can match this cake, so the fee is a quarter less."
+      :beaten => "{best.rival.label} can bring {tier_count(best.offer)}, so the fee is halved."
+    }
+  }
 }
 
 view Quote(wedding: Wedding, delivery: Delivery) {
