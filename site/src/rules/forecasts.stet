@@ -1,11 +1,12 @@
 // The fee that's shown for each height of cake, within reach or not, and the reason given for it.
+import ./advice { Roadworks, advise }
 import ./bakeries { Pounds }
 import ./carts { Tiers }
 import ./game { Game }
 import ./quotes { Survey }
 import ./reach { Limit }
 import ./town { Shop }
-import ./weddings { Standing, Wedding, standing }
+import ./weddings { Booking, Standing, Wedding, standing }
 
 // The rival with the taller offer, and how the player's cake stands against it.
 pub data Rivalry { rival: Shop, offer: Limit, standing: Standing }
@@ -25,4 +26,28 @@ fn rivalry_in(survey: Survey, wedding: Wedding, tiers: Tiers) -> Rivalry {
   rival = survey.challenger(wedding)
   offer = survey.offer(rival, wedding)
   Rivalry { rival, offer, standing: standing(tiers, offer) }
+}
+
+// The game after the player has paved these streets in turn, or none if one of them is refused.
+pub spec fn after_paving(game: Game, order: [Int]) -> Game? {
+  last = order.last() else return game
+  var later = try after_paving(game, order[..order.size - 1])
+  if later.pave(last) { later } else { none }
+}
+
+// A player who paves just the advised streets, in any order, is quoted the fee that was shown.
+pub proof fn advice_earns_the_forecast(
+  game: Game,
+  wedding: Wedding,
+  tiers: Tiers,
+  works: Roadworks,
+  order: [Int],
+  later: Game,
+) {
+  require wedding.offer(tiers) == tiers and advise(game, wedding, tiers) == :needs_paving(works)
+  require every id: Int { order.has(id) == works.too_rough.has(id) }
+  require after_paving(game, order) == later
+
+  spec shown = forecast(game, wedding, tiers)
+  claim later.survey().quote(wedding, tiers) == Booking { tiers, fee: shown.fee }
 }
