@@ -3,6 +3,7 @@ import ./advice { Roadworks, advise }
 import ./bakeries { Pounds }
 import ./carts { Tiers }
 import ./game { Game }
+import ./paving { with_all_paved }
 import ./quotes { Survey }
 import ./reach { Limit }
 import ./town { Shop }
@@ -11,15 +12,28 @@ import ./weddings { Booking, Standing, Wedding, standing }
 // The rival with the taller offer, and how the player's cake stands against it.
 pub data Rivalry { rival: Shop, offer: Limit, standing: Standing }
 
-pub type Reason = agreed | today(Rivalry)
+// A cake that needs a better cart has no streets to go by, so its fee is only an upper bound.
+pub type Reason = agreed | today(Rivalry) | after_paving(Rivalry) | at_most
 
 pub data Forecast { fee: Pounds, reason: Reason }
 
 pub fn forecast(game: Game, wedding: Wedding, tiers: Tiers) -> Forecast {
-  survey = game.survey()
-  fee = survey.fee(wedding, tiers)
-  if wedding.booking?.tiers == tiers { return Forecast { fee, reason: :agreed } }
-  Forecast { fee, reason: :today(rivalry_in(survey, wedding, tiers)) }
+  advice = advise(game, wedding, tiers)
+
+  // Paving is public, so the streets that let this cake through may let a rival's through too.
+  survey = match advice {
+    :needs_paving(works) => game.survey_over(with_all_paved(game.streets, works.too_rough))
+    :ready(_) | :needs_upgrade => game.survey()
+  }
+
+  reason: Reason = match advice {
+    :ready(_) if wedding.booking?.tiers == tiers => :agreed
+    :ready(_) => :today(rivalry_in(survey, wedding, tiers))
+    :needs_paving(_) => :after_paving(rivalry_in(survey, wedding, tiers))
+    :needs_upgrade => :at_most
+  }
+
+  Forecast { fee: survey.fee(wedding, tiers), reason }
 }
 
 fn rivalry_in(survey: Survey, wedding: Wedding, tiers: Tiers) -> Rivalry {

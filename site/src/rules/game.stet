@@ -50,8 +50,11 @@ pub fn Game.bakery(self, shop: Shop) -> Bakery {
   }
 }
 
-pub fn Game.survey(self) -> Survey {
-  Survey { you: @you.reach(@streets), bruno: @bruno.reach(@streets), odile: @odile.reach(@streets) }
+pub fn Game.survey(self) -> Survey { @survey_over(@streets) }
+
+// What each shop's reach would be, with today's carts, if these were the streets.
+pub fn Game.survey_over(self, streets: [Street]) -> Survey {
+  Survey { you: @you.reach(streets), bruno: @bruno.reach(streets), odile: @odile.reach(streets) }
 }
 
 pub fn Game.cakes_booked(self) -> Int { @weddings.count(wedding => wedding.booking is not none) }

@@ -18,6 +18,12 @@ pub fn with_paved(streets: [Street], id: Int) -> List<Street> {
   paved
 }
 
+pub fn with_all_paved(streets: [Street], ids: [Int]) -> List<Street> {
+  List.filled_by(streets.size, id => {
+    if ids.has(id) { Street { ..streets[id], surface: :paved } } else { streets[id] }
+  })
+}
+
 // Paving costs a pound for two meters, and more the further uphill the stone has to be hauled.
 pub fn paving_price(street: Street) -> Pounds {
   claim result > 0

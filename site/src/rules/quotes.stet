@@ -5,7 +5,7 @@ import ./reach { Limit, Reach }
 import ./town { Shop, rivals }
 import ./weddings { Booking, Wedding }
 
-// Every shop's reach, as the town stands.
+// Every shop's reach, over the same streets.
 pub data Survey { you: Reach, bruno: Reach, odile: Reach }
 
 pub fn Survey.of(self, shop: Shop) -> read Reach {
@@ -25,7 +25,8 @@ pub fn Survey.challenger(self, wedding: Wedding) -> Shop {
   if @offer(:odile, wedding) > @offer(:bruno, wedding) { :odile } else { :bruno }
 }
 
-// What the player would be paid for this cake, whether or not it can get there yet.
+// What the player would be paid for this cake while the rivals have this reach. Paving may extend
+// theirs too, so use `forecast` for a cake that can't get there yet.
 pub fn Survey.fee(self, wedding: Wedding, tiers: Tiers) -> Pounds {
   if wedding.booking is some(agreed) and agreed.tiers == tiers { return agreed.fee }
   wedding.fee(tiers, @offer(@challenger(wedding), wedding))

@@ -133,6 +133,13 @@ fn explain(shown: Forecast) -> Text {
       :matched => "{best.rival.label} can match this cake, so the fee is a quarter less."
       :beaten => "{best.rival.label} can bring {tier_count(best.offer)}, so the fee is halved."
     }
+    :after_paving(best) => "After the paving below, " + match best.standing {
+      :tallest => "no rival could match this cake, so it would earn the full fee."
+      :matched => "{best.rival.label} could match this cake, so the fee would be a quarter less."
+      :beaten =>
+        "{best.rival.label} could bring {tier_count(best.offer)}, so the fee would be halved."
+    }
+    :at_most => "Your cart needs improving first, and {pounds(shown.fee)} is the most that this cake could earn."
   }
 }
 
