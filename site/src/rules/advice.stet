@@ -3,8 +3,8 @@ import ./bakeries { Pounds }
 import ./carts { Tiers }
 import ./deliveries { Delivery, deliver }
 import ./game { Game }
-import ./paving { gains, paving_price }
-import ./reach { Trip }
+import ./paving { gains, paving_price, still_leads, with_all_paved }
+import ./reach { Trip, arrives_whole, is_possible }
 import ./routes { Route, Toll, cheapest_routes }
 import ./streets { Street }
 import ./weddings { Wedding }
@@ -15,6 +15,10 @@ pub data Roadworks { route: Route, too_rough: List<Int>, price: Pounds }
 pub type Advice = ready(Delivery) | needs_paving(Roadworks) | needs_upgrade
 
 pub fn advise(game: Game, wedding: Wedding, tiers: Tiers) -> Advice {
+  claim if result is :needs_paving(works) {
+    is_possible(with_all_paved(game.streets, works.too_rough), game.you.trip(tiers, wedding.venue))
+  }
+
   if game.survey().quote(wedding, tiers) is some(booking) {
     return :ready(deliver(game.streets, game.you, wedding, booking))
   }
@@ -23,6 +27,9 @@ pub fn advise(game: Game, wedding: Wedding, tiers: Tiers) -> Advice {
   tolls = game.streets.map(street => price_to_smooth(street, trip))
   found = cheapest_routes(game.streets, tolls, trip.start)[Int(trip.end)] else return :needs_upgrade
   too_rough = found.route.filter(id => tolls[id] != 0)
+  spec paved = with_all_paved(game.streets, too_rough)
+  proof still_leads(paved, game.streets, found.route, trip.start, trip.end)
+  prove arrives_whole(paved, trip, found.route)
   :needs_paving(Roadworks { route: found.route, too_rough, price: found.cost })
 }
 

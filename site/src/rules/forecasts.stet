@@ -43,10 +43,24 @@ fn rivalry_in(survey: Survey, wedding: Wedding, tiers: Tiers) -> Rivalry {
 }
 
 // The game after the player has paved these streets in turn, or none if one of them is refused.
-pub spec fn after_paving(game: Game, order: [Int]) -> Game? {
-  last = order.last() else return game
-  var later = try after_paving(game, order[..order.size - 1])
-  if later.pave(last) { later } else { none }
+pub fn paved_in_turn(game: Game, order: [Int]) -> Game? {
+  claim if result is some(later) {
+    later.streets == with_all_paved(game.streets, order) and have_same_carts(later, game)
+  }
+
+  var later = copy game
+  for done, id in order {
+    invariant later.streets == with_all_paved(game.streets, order[..done])
+    invariant have_same_carts(later, game)
+
+    if not later.pave(id) { return none }
+  }
+
+  later
+}
+
+pub spec fn have_same_carts(a: Game, b: Game) -> Bool {
+  a.you.cart == b.you.cart and a.bruno.cart == b.bruno.cart and a.odile.cart == b.odile.cart
 }
 
 // A player who paves just the advised streets, in any order, is quoted the fee that was shown.
@@ -60,8 +74,10 @@ pub proof fn advice_earns_the_forecast(
 ) {
   require wedding.offer(tiers) == tiers and advise(game, wedding, tiers) == :needs_paving(works)
   require every id: Int { order.has(id) == works.too_rough.has(id) }
-  require after_paving(game, order) == later
+  require paved_in_turn(game, order) == later
 
   spec shown = forecast(game, wedding, tiers)
   claim later.survey().quote(wedding, tiers) == Booking { tiers, fee: shown.fee }
+
+  prove later.streets == with_all_paved(game.streets, works.too_rough)
 }

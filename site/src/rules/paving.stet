@@ -19,6 +19,8 @@ pub fn with_paved(streets: [Street], id: Int) -> List<Street> {
 }
 
 pub fn with_all_paved(streets: [Street], ids: [Int]) -> List<Street> {
+  claim is_as_smooth(result, streets)
+
   List.filled_by(streets.size, id => {
     if ids.has(id) { Street { ..streets[id], surface: :paved } } else { streets[id] }
   })
@@ -93,7 +95,7 @@ pub proof fn stays_possible(after: [Street], before: [Street], trip: Trip) {
   }
 }
 
-proof fn still_leads(
+pub proof fn still_leads(
   after: [Street],
   before: [Street],
   route: [Int],
