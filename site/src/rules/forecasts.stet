@@ -3,7 +3,7 @@ import ./advice { Roadworks, advise }
 import ./bakeries { Pounds }
 import ./carts { Tiers }
 import ./game { Game }
-import ./paving { with_all_paved }
+import ./paving { is_as_smooth, paving_never_reduces_reach, with_all_paved }
 import ./quotes { Survey }
 import ./reach { Limit }
 import ./town { Shop }
@@ -18,6 +18,15 @@ pub type Reason = agreed | today(Rivalry) | after_paving(Rivalry) | at_most
 pub data Forecast { fee: Pounds, reason: Reason }
 
 pub fn forecast(game: Game, wedding: Wedding, tiers: Tiers) -> Forecast {
+  claim if game.survey().quote(wedding, tiers) is some(booking) {
+    result.fee == booking.fee and result.reason is :agreed | :today(_)
+  }
+
+  claim if result.reason == :agreed { wedding.booking == Booking { tiers, fee: result.fee } }
+  claim if result.reason is :today(best) {
+    explains(best, result.fee, game.survey(), wedding, tiers)
+  }
+
   advice = advise(game, wedding, tiers)
 
   // Paving is public, so the streets that let this cake through may let a rival's through too.
@@ -27,7 +36,7 @@ pub fn forecast(game: Game, wedding: Wedding, tiers: Tiers) -> Forecast {
   }
 
   reason: Reason = match advice {
-    :ready(_) if wedding.booking?.tiers == tiers => :agreed
+    _ if wedding.booking?.tiers == tiers => :agreed
     :ready(_) => :today(rivalry_in(survey, wedding, tiers))
     :needs_paving(_) => :after_paving(rivalry_in(survey, wedding, tiers))
     :needs_upgrade => :at_most
@@ -40,6 +49,25 @@ fn rivalry_in(survey: Survey, wedding: Wedding, tiers: Tiers) -> Rivalry {
   rival = survey.challenger(wedding)
   offer = survey.offer(rival, wedding)
   Rivalry { rival, offer, standing: standing(tiers, offer) }
+}
+
+// What's said of the rivals is true of their reach, and takes just that much off the full fee.
+pub spec fn explains(
+  best: Rivalry,
+  fee: Pounds,
+  survey: Survey,
+  wedding: Wedding,
+  tiers: Tiers,
+) -> Bool {
+  full_fee = wedding.fee(tiers, 0)
+  best.rival != :you
+    and best.offer == survey.offer(best.rival, wedding)
+    and best.offer == max(survey.offer(:bruno, wedding), survey.offer(:odile, wedding))
+    and match best.standing {
+      :tallest => best.offer < tiers and fee == full_fee
+      :matched => best.offer == tiers and fee == full_fee * 3 / 4
+      :beaten => best.offer > tiers and fee == full_fee / 2
+    }
 }
 
 // The game after the player has paved these streets in turn, or none if one of them is refused.
@@ -78,6 +106,23 @@ pub proof fn advice_earns_the_forecast(
 
   spec shown = forecast(game, wedding, tiers)
   claim later.survey().quote(wedding, tiers) == Booking { tiers, fee: shown.fee }
+  claim if wedding.booking?.tiers != tiers {
+    shown.reason is :after_paving(best)
+      and explains(best, shown.fee, later.survey(), wedding, tiers)
+  }
 
   prove later.streets == with_all_paved(game.streets, works.too_rough)
+}
+
+// No paving, and no cart that the player could buy, earns more than a fee that's called the most.
+pub proof fn nothing_earns_more(game: Game, wedding: Wedding, tiers: Tiers, later: Game) {
+  require forecast(game, wedding, tiers).reason == :at_most
+  require is_as_smooth(later.streets, game.streets)
+  require later.bruno.cart == game.bruno.cart and later.odile.cart == game.odile.cart
+  claim if later.survey().quote(wedding, tiers) is some(booking) {
+    booking.fee <= forecast(game, wedding, tiers).fee
+  }
+
+  paving_never_reduces_reach(later.streets, game.streets, game.bruno, wedding.venue)
+  paving_never_reduces_reach(later.streets, game.streets, game.odile, wedding.venue)
 }

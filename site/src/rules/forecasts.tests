@@ -1,4 +1,5 @@
 import random
+import ./weddings { grand_wedding }
 
 type Weeks = Int where 0 <= it <= 11
 
@@ -30,4 +31,29 @@ test "paving as advised, in any order, books the fee that was shown" (seed: u16,
       expect later.weddings[at].booking?.fee == forecast(game, wedding, tiers).fee
     }
   }
+}
+
+test "the rival who's named is the one whom the paving lets in" {
+  game = Game(3)
+  wedding = game.weddings[1]
+  expect game.survey().challenger(wedding) == :bruno
+  expect forecast(game, wedding, 3).reason
+    == :after_paving(Rivalry { rival: :odile, offer: 3, standing: :matched })
+}
+
+test "the most that a cake could earn allows for a rival who can match it already" {
+  game = after_saving(3, 11)
+  wedding = game.weddings[2]
+
+  // Seven tiers list at £1,300 in the Vineyards.
+  expect wedding.venue == :dairy
+  expect forecast(game, wedding, 7) == Forecast { fee: 975, reason: :at_most }
+}
+
+test "the Countess's fee goes by the advised streets once the cart is good enough" {
+  var game = after_saving(2, 11)
+  expect forecast(game, grand_wedding, 7) == Forecast { fee: 4000, reason: :at_most }
+  expect game.buy(:driver)
+  bruno = Rivalry { rival: :bruno, offer: 7, standing: :matched }
+  expect forecast(game, grand_wedding, 7) == Forecast { fee: 3000, reason: :after_paving(bruno) }
 }
