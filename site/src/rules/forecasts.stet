@@ -71,24 +71,21 @@ pub spec fn explains(
 }
 
 // The game after the player has paved these streets in turn, or none if one of them is refused.
+// Only the claim below uses it, but a spec function couldn't call `Game.pave`.
 pub fn paved_in_turn(game: Game, order: [Int]) -> Game? {
   claim if result is some(later) {
-    later.streets == with_all_paved(game.streets, order) and have_same_carts(later, game)
+    later.streets == with_all_paved(game.streets, order)
+      and every shop: Shop { later.bakery(shop).cart == game.bakery(shop).cart }
   }
 
   var later = copy game
   for done, id in order {
     invariant later.streets == with_all_paved(game.streets, order[..done])
-    invariant have_same_carts(later, game)
 
     if not later.pave(id) { return none }
   }
 
   later
-}
-
-pub spec fn have_same_carts(a: Game, b: Game) -> Bool {
-  a.you.cart == b.you.cart and a.bruno.cart == b.bruno.cart and a.odile.cart == b.odile.cart
 }
 
 // A player who paves just the advised streets, in any order, is quoted the fee that was shown.
