@@ -1,4 +1,5 @@
 import ./carts { Surface }
+import ./weddings { Booking }
 
 // Every street has the one surface, and each of three couples would like seven tiers.
 fn plain_game(surface: Surface, purse: Pounds = 1000) -> Game {
@@ -31,6 +32,16 @@ test "the oven bakes two cakes, and either can still be changed" {
   expect game.book(:market, 5)
   expect game.cancel(:market) and not game.cancel(:market)
   expect game.book(:dairy, 6)
+}
+
+test "changing or canceling one booking leaves the other's agreed fee alone" {
+  // Tar Alley lets Bruno match the four tiers, so a fresh quote would be only £150.
+  var game = Game(2)
+  expect game.pave(game.id_of("Herring Quay")) and game.book(:fish_hall, 4)
+  expect game.pave(game.id_of("Tar Alley"))
+  expect game.book(:opera, 2) and game.book(:opera, 1) and game.cancel(:opera)
+  expect game.book(:fish_hall, 4)
+  expect game.weddings.filter_map(wedding => wedding.booking) == [Booking { tiers: 4, fee: 200 }]
 }
 
 test "a rival who gains pays part of the bill" {

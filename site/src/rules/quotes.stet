@@ -3,7 +3,7 @@ import ./bakeries { Pounds }
 import ./carts { Tiers }
 import ./reach { Limit, Reach }
 import ./town { Shop, rivals }
-import ./weddings { Booking, Wedding }
+import ./weddings { Booking, Wedding, would_take }
 
 // Every shop's reach, over the same streets.
 pub data Survey { you: Reach, bruno: Reach, odile: Reach }
@@ -37,6 +37,10 @@ pub fn Survey.fee(self, wedding: Wedding, tiers: Tiers) -> Pounds {
 pub fn Survey.quote(self, wedding: Wedding, tiers: Tiers) -> Booking? {
   claim if result is some(booking) { booking.tiers == tiers <= @you.at(wedding.venue) }
   claim if tiers == @offer(:you, wedding) { result is not none }
+  claim (result is not none) == (tiers <= @you.at(wedding.venue) and would_take(wedding, tiers))
+
+  // Asking again for the cake that's booked never changes its fee.
+  claim if result is not none and wedding.booking?.tiers == tiers { result == wedding.booking }
 
   if tiers > @offer(:you, wedding) or wedding.offer(tiers) == 0 { return none }
   Booking { tiers, fee: @fee(wedding, tiers) }

@@ -59,26 +59,51 @@ pub fn Wedding.fee(self, tiers: Tiers, other_offer: Limit) -> Pounds {
   (if @is_grand { grand_fee } else { usual }) * standing(tiers, other_offer).percent / 100
 }
 
+// A couple takes any cake up to their wish, but the Countess takes only what she wished for.
+pub spec fn would_take(wedding: Wedding, tiers: Tiers) -> Bool {
+  if wedding.is_grand { tiers == wedding.wish } else { tiers <= wedding.wish }
+}
+
 // The cake that a shop would offer, given its tier limit at the venue. It's 0 if the shop has
 // nothing that the couple would accept.
 pub fn Wedding.offer(self, limit: Limit) -> Limit {
   if @is_grand and limit < @wish { 0 } else { min(limit, @wish) }
 }
 
-// No two of a week's weddings share a venue. Couples want taller cakes as the season goes on.
+// A move names a wedding by its venue, so no two of a week's weddings may share one.
+pub spec fn have_own_venues(weddings: [Wedding]) -> Bool {
+  weddings.all_distinct(wedding => wedding.venue)
+}
+
+// Couples want taller cakes as the season goes on.
 pub fn announce(seed: Int, week: Week) -> List<Wedding> {
   claim every wedding in result { wedding.booking is none }
+  claim have_own_venues(result)
 
   var rng = random.stream(seed, week)
   var weddings: List<Wedding> = if week == last_week { [grand_wedding] } else { [] }
   free_venues = venues.filter(venue => weddings.all(wedding => wedding.venue != venue))
   names = rng.sample(first_names, 2 * weddings_a_week)
-  for index, venue in rng.sample(free_venues, weddings_a_week - weddings.size) {
+  prove venues.all_distinct(venue => venue)
+  chosen = choose_venues(edit rng, free_venues, weddings_a_week - weddings.size)
+  for index, venue in chosen {
+    invariant have_own_venues(weddings)
+    invariant every wedding in weddings {
+      every later in index..chosen.size { chosen[later] != wedding.venue }
+    }
+
     couple = "{names[2 * index]} & {names[2 * index + 1]}"
     weddings.push(Wedding { couple, venue, wish: min(3 + week / 4 + rng.below(4), most_tiers) })
   }
 
   weddings
+}
+
+fn choose_venues(edit rng: random.Rng, free: [Address], count: Size) -> List<Address> {
+  proved require free.all_distinct(venue => venue)
+  claim result.all_distinct(venue => venue) and every venue in result { free.has(venue) }
+
+  rng.sample(free, count)
 }
 
 const first_names: List<Text> = [
