@@ -23,9 +23,27 @@ pub fn Bakery.earn(edit self, amount: Pounds) {
 
 // Returns false, and changes nothing, if there's no such upgrade left or it costs too much.
 pub fn Bakery.buy(edit self, upgrade: Upgrade) -> Bool {
+  claim result == can_afford(old self, upgrade)
+  claim if result { has_bought(self, old self, upgrade) } else { self == old self }
+
   (cart, price) = @cart.upgraded(upgrade) else return false
   if price > @purse { return false }
   @cart = cart
   @purse -= price
   true
+}
+
+pub spec fn can_afford(bakery: Bakery, upgrade: Upgrade) -> Bool {
+  bakery.cart.upgraded(upgrade) is some((_, price)) and price <= bakery.purse
+}
+
+// The shop has the better cart, and has paid just its price, out of the purse and not the takings.
+pub spec fn has_bought(after: Bakery, before: Bakery, upgrade: Upgrade) -> Bool {
+  before.cart.upgraded(upgrade) is some((cart, price))
+    and has_paid(after, Bakery { ..before, cart }, price)
+}
+
+// The purse is lighter by this much, and the shop is otherwise the same.
+pub spec fn has_paid(after: Bakery, before: Bakery, amount: Int) -> Bool {
+  after.purse == before.purse - amount and after == Bakery { ..before, purse: after.purse }
 }

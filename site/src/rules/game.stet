@@ -1,5 +1,5 @@
 // One season's game, and everything that the player can do in it.
-import ./bakeries { Bakery, Pounds, cakes_a_week }
+import ./bakeries { Bakery, Pounds, cakes_a_week, can_afford, has_bought, has_paid }
 import ./carts { Tiers, Upgrade }
 import ./deliveries { Delivery, deliver, earnings_of, is_well_driven, rival_delivery }
 import ./paving {
@@ -128,6 +128,9 @@ pub data Bill { you: Pounds, bruno: Pounds, odile: Pounds }
 
 pub fn Game.bill(self, id: Int) -> Bill {
   require 0 <= id < @streets.size
+  claim result.you + result.bruno + result.odile == paving_price(@streets[id])
+  claim if result.bruno > 0 { extends_reach(@streets, id, @bruno) }
+  claim if result.odile > 0 { extends_reach(@streets, id, @odile) }
 
   (bruno, odile) = (rival_share(@streets, id, @bruno), rival_share(@streets, id, @odile))
   Bill { you: paving_price(@streets[id]) - bruno - odile, bruno, odile }
@@ -144,6 +147,9 @@ pub fn Game.pave(edit self, id: Int) -> Bool {
         == old (@you.purse + @bruno.purse + @odile.purse)
   }
 
+  claim result == can_pave(old self, id)
+  claim if result { is_paved_as_billed(self, old self, id) }
+
   if not 0 <= id < @streets.size or @streets[id].surface == :paved { return false }
   bill = @bill(id)
   if bill.you > @you.purse { return false }
@@ -156,11 +162,36 @@ pub fn Game.pave(edit self, id: Int) -> Bool {
   true
 }
 
+pub spec fn can_pave(game: Game, id: Int) -> Bool {
+  game.streets.get(id) is some(street)
+    and street.surface != :paved
+    and game.bill(id).you <= game.you.purse
+}
+
+// The street is paved, each shop pays its part of the bill that was shown, and nothing else
+// changes.
+pub spec fn is_paved_as_billed(after: Game, before: Game, id: Int) -> Bool {
+  (streets, you, bruno, odile) = (after.streets, after.you, after.bruno, after.odile)
+  identical(after, Game { ..before, streets, you, bruno, odile })
+    and 0 <= id < before.streets.size
+    and streets == with_paved(before.streets, id)
+    and has_paid(you, before.you, before.bill(id).you)
+    and has_paid(bruno, before.bruno, before.bill(id).bruno)
+    and has_paid(odile, before.odile, before.bill(id).odile)
+}
+
 pub fn Game.buy(edit self, upgrade: Upgrade) -> Bool {
   claim result or identical(self, old self)
   claim @weddings == old @weddings
+  claim result == can_afford(old @you, upgrade)
+  claim if result { is_upgraded(self, old self, upgrade) }
 
   @you.buy(upgrade)
+}
+
+// An upgrade is for the player alone.
+pub spec fn is_upgraded(after: Game, before: Game, upgrade: Upgrade) -> Bool {
+  has_bought(after.you, before.you, upgrade) and identical(after, Game { ..before, you: after.you })
 }
 
 // The deliveries that would be made if the week ended now.

@@ -12,6 +12,7 @@ const worth_of_a_venue = 25
 pub fn with_paved(streets: [Street], id: Int) -> List<Street> {
   require 0 <= id < streets.size
   claim is_as_smooth(result, streets)
+  claim result == streets.with_item_at(id, Street { ..streets[id], surface: :paved })
 
   var paved: List<Street> = streets
   paved[id].surface = :paved
@@ -20,6 +21,9 @@ pub fn with_paved(streets: [Street], id: Int) -> List<Street> {
 
 pub fn with_all_paved(streets: [Street], ids: [Int]) -> List<Street> {
   claim is_as_smooth(result, streets)
+  claim every id, street in streets {
+    result[id] == Street { ..street, surface: if ids.has(id) { :paved } else { street.surface } }
+  }
 
   List.filled_by(streets.size, id => {
     if ids.has(id) { Street { ..streets[id], surface: :paved } } else { streets[id] }
@@ -37,15 +41,16 @@ pub fn paving_price(street: Street) -> Pounds {
 // The venues where paving this street would let the shop deliver a taller cake.
 pub fn gains(streets: [Street], id: Int, bakery: Bakery) -> List<Address> {
   require 0 <= id < streets.size
+  claim (result.size > 0) == extends_reach(streets, id, bakery)
 
   before = bakery.reach(streets)
   after = bakery.reach(with_paved(streets, id))
   venues.filter(venue => after.at(venue) > before.at(venue))
 }
 
-// After this paving, there's a cake that the shop can deliver somewhere and couldn't before.
+// After this paving, there's a cake that the shop can deliver to some venue and couldn't before.
 pub spec fn extends_reach(streets: [Street], id: Int, bakery: Bakery) -> Bool {
-  0 <= id < streets.size and any venue: Address {
+  0 <= id < streets.size and any venue in venues {
     bakery.reach(with_paved(streets, id)).at(venue) > bakery.reach(streets).at(venue)
   }
 }
@@ -54,6 +59,12 @@ pub spec fn extends_reach(streets: [Street], id: Int, bakery: Bakery) -> Bool {
 pub fn rival_share(streets: [Street], id: Int, rival: Bakery) -> Pounds {
   require 0 <= id < streets.size
   claim if result > 0 { extends_reach(streets, id, rival) }
+  claim if extends_reach(streets, id, rival)
+      and rival.purse > 0
+      and paving_price(streets[id]) >= 3 {
+    result > 0
+  }
+
   claim result <= rival.purse and 3 * result <= paving_price(streets[id])
 
   worth = gains(streets, id, rival).size * worth_of_a_venue
