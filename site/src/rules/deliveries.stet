@@ -5,7 +5,7 @@ import ./reach { Limit, is_possible, is_quickest, minutes_along, quickest_route 
 import ./routes { Route }
 import ./streets { Street }
 import ./town { Shop }
-import ./weddings { Booking, Wedding }
+import ./weddings { Booking, Wedding, would_take }
 
 // A couple tips one percent of the fee for each minute by which the cake beats this time.
 pub const tipping_minutes = 25
@@ -32,7 +32,7 @@ pub fn earnings_of(shop: Shop, deliveries: [Delivery]) -> Pounds {
 
 pub fn deliver(streets: [Street], bakery: Bakery, wedding: Wedding, booking: Booking) -> Delivery {
   proved require is_possible(streets, bakery.trip(booking.tiers, wedding.venue))
-  claim result.shop == bakery.shop and result.wedding == wedding
+  claim result.shop == bakery.shop and result.cart == bakery.cart and result.wedding == wedding
   claim result.tiers == booking.tiers and result.fee == booking.fee
   claim is_quickest(streets, bakery.trip(booking.tiers, wedding.venue), result.route)
   claim result.minutes == minutes_along(streets, result.route)
@@ -63,6 +63,10 @@ pub fn rival_delivery(
       and (is_well_driven(delivery, streets, bruno) or is_well_driven(delivery, streets, odile))
   }
 
+  claim if result is some(delivery) {
+    would_take(wedding, delivery.tiers) and cakes_from(delivery.shop, earlier) < cakes_a_week
+  }
+
   brunos = offer_if_free(streets, bruno, wedding, earlier)
   odiles = offer_if_free(streets, odile, wedding, earlier)
   winner = if (brunos, odile.takings) >= (odiles, bruno.takings) { bruno } else { odile }
@@ -78,5 +82,11 @@ fn offer_if_free(streets: [Street], rival: Bakery, wedding: Wedding, earlier: [D
 // This bakery's cart takes the cake by the quickest route that's smooth enough for it.
 pub spec fn is_well_driven(delivery: Delivery, streets: [Street], bakery: Bakery) -> Bool {
   delivery.shop == bakery.shop
+    and delivery.cart == bakery.cart
+    and delivery.minutes == minutes_along(streets, delivery.route)
     and is_quickest(streets, bakery.trip(delivery.tiers, delivery.wedding.venue), delivery.route)
+}
+
+pub spec fn cakes_from(shop: Shop, deliveries: [Delivery]) -> Int {
+  deliveries.count(delivery => delivery.shop == shop)
 }

@@ -1,7 +1,7 @@
 // One season's game, and everything that the player can do in it.
 import ./bakeries { Bakery, Pounds, cakes_a_week, can_afford, has_bought, has_paid }
 import ./carts { Tiers, Upgrade }
-import ./deliveries { Delivery, deliver, earnings_of, is_well_driven, rival_delivery }
+import ./deliveries { Delivery, cakes_from, deliver, earnings_of, is_well_driven, rival_delivery }
 import ./paving {
   extends_reach, is_as_smooth, paving_price, rival_share, stays_possible, with_paved,
 }
@@ -10,7 +10,7 @@ import ./reach { is_possible }
 import ./rivals { Investment, invest }
 import ./streets { Street, lay_streets }
 import ./town { Address, Shop }
-import ./weddings { Wedding, Week, announce, have_own_venues, last_week }
+import ./weddings { Wedding, Week, announce, have_own_venues, last_week, would_take }
 
 const starting_purse = 350
 
@@ -28,6 +28,9 @@ pub type Game {
   claim @you.shop == :you and @bruno.shop == :bruno and @odile.shop == :odile
   claim @weddings.count(wedding => wedding.booking is not none) <= cakes_a_week
   claim have_own_venues(@weddings)
+  claim every wedding in @weddings {
+    if wedding.booking is some(booking) { would_take(wedding, booking.tiers) }
+  }
   // Whatever happens after a cake is booked, there's still a way to get it there whole.
   claim can_honor(@weddings, @streets, @you)
 
@@ -198,12 +201,19 @@ pub spec fn is_upgraded(after: Game, before: Game, upgrade: Upgrade) -> Bool {
 pub fn Game.deliveries(self) -> List<Delivery> {
   claim every wedding in @weddings { is_kept(wedding, result) }
   claim every delivery in result { is_well_driven(delivery, @streets, @bakery(delivery.shop)) }
+  claim are_all_wanted(result, @weddings)
 
   survey = @survey()
   richest_first = @weddings.sorted_by(wedding => -survey.worth_to_rivals(wedding))
   var deliveries = List<Delivery>()
   for at, wedding in richest_first {
     invariant every done in richest_first[..at] { is_kept(done, deliveries) }
+    invariant are_all_wanted(deliveries, @weddings)
+    invariant cakes_from(:you, deliveries)
+      == richest_first[..at].count(done => done.booking is not none)
+    invariant every made in deliveries {
+      every later in at..richest_first.size { richest_first[later].venue != made.wedding.venue }
+    }
 
     if wedding.booking is some(booking) {
       deliveries.push(deliver(@streets, @you, wedding, booking))
@@ -227,6 +237,21 @@ pub spec fn is_kept(wedding: Wedding, deliveries: [Delivery]) -> Bool {
   }
 }
 
+// Each cake goes to one of these weddings, which gets no other, and no shop bakes more than two.
+pub spec fn are_all_wanted(deliveries: [Delivery], weddings: [Wedding]) -> Bool {
+  deliveries.all_distinct(made => made.wedding.venue)
+    and (every made in deliveries { weddings.has(made.wedding) and is_as_ordered(made) })
+    and every shop: Shop { cakes_from(shop, deliveries) <= 2 }
+}
+
+// The player delivers only what was booked, and a rival only to a wedding that the player left.
+pub spec fn is_as_ordered(made: Delivery) -> Bool {
+  would_take(made.wedding, made.tiers) and match made.wedding.booking {
+    some(booking) => made.shop == :you and made.tiers == booking.tiers and made.fee == booking.fee
+    none => made.shop != :you
+  }
+}
+
 pub data Report { deliveries: List<Delivery>, investments: List<(Shop, Investment)> = [] }
 
 pub fn Game.end_week(edit self) -> Report {
@@ -235,6 +260,7 @@ pub fn Game.end_week(edit self) -> Report {
     is_well_driven(delivery, old @streets, (old self).bakery(delivery.shop))
   }
 
+  claim are_all_wanted(result.deliveries, old @weddings)
   claim is_as_smooth(@streets, old @streets)
 
   var report = Report { deliveries: @deliveries() }
