@@ -24,10 +24,36 @@ pub fn Delivery.tip(self) -> Pounds { @fee * max(tipping_minutes - @minutes, 0) 
 
 pub fn Delivery.drivers_cut(self) -> Pounds { @fee * @cart.driver.cut / 100 }
 
-pub fn Delivery.earnings(self) -> Pounds { @fee + @tip() - @drivers_cut() }
+pub fn Delivery.earnings(self) -> Pounds {
+  claim result == pay_for(self)
+
+  // However slow the trip and however dear the driver, the shop keeps most of its fee.
+  claim 100 * result >= 80 * @fee
+
+  @fee + @tip() - @drivers_cut()
+}
 
 pub fn earnings_of(shop: Shop, deliveries: [Delivery]) -> Pounds {
+  claim result == pay_due(shop, deliveries)
+
   deliveries.sum(delivery => if delivery.shop == shop { delivery.earnings() } else { 0 })
+}
+
+// The fee, plus 1% for each minute under 25, less the driver's share. The figures are written out
+// again here, so that a slip in the code's own can't change both.
+pub spec fn pay_for(delivery: Delivery) -> Int {
+  cut = match delivery.cart.driver {
+    :pip => 0
+    :marta => delivery.fee / 10
+    :anselm => delivery.fee / 5
+  }
+
+  tip = if delivery.minutes < 25 { delivery.fee * (25 - delivery.minutes) / 100 } else { 0 }
+  delivery.fee + tip - cut
+}
+
+pub spec fn pay_due(shop: Shop, deliveries: [Delivery]) -> Int {
+  deliveries.sum(delivery => if delivery.shop == shop { pay_for(delivery) } else { 0 })
 }
 
 pub fn deliver(streets: [Street], bakery: Bakery, wedding: Wedding, booking: Booking) -> Delivery {

@@ -1,7 +1,9 @@
 // One season's game, and everything that the player can do in it.
 import ./bakeries { Bakery, Pounds, cakes_a_week, can_afford, has_bought, has_paid }
 import ./carts { Tiers, Upgrade }
-import ./deliveries { Delivery, cakes_from, deliver, earnings_of, is_well_driven, rival_delivery }
+import ./deliveries {
+  Delivery, cakes_from, deliver, earnings_of, is_well_driven, pay_due, rival_delivery,
+}
 import ./paving {
   extends_reach, is_as_smooth, paving_price, rival_share, stays_possible, with_paved,
 }
@@ -30,6 +32,10 @@ pub type Game {
   claim have_own_venues(@weddings)
   claim every wedding in @weddings {
     if wedding.booking is some(booking) { would_take(wedding, booking.tiers) }
+  }
+  // A shop's takings are just the pay for the cakes that it has delivered.
+  claim every bakery in [@you, @bruno, @odile] {
+    bakery.takings == pay_due(bakery.shop, @delivered)
   }
   // Whatever happens after a cake is booked, there's still a way to get it there whole.
   claim can_honor(@weddings, @streets, @you)
@@ -262,6 +268,8 @@ pub fn Game.end_week(edit self) -> Report {
 
   claim are_all_wanted(result.deliveries, old @weddings)
   claim is_as_smooth(@streets, old @streets)
+  claim @delivered == old @delivered + result.deliveries
+  claim @you.purse == old @you.purse + pay_due(:you, result.deliveries)
 
   var report = Report { deliveries: @deliveries() }
   @weddings = []
