@@ -9,7 +9,7 @@ import ./paving {
 }
 import ./quotes { Survey }
 import ./reach { is_possible }
-import ./rivals { Investment, invest }
+import ./rivals { Investment, invest, is_accounted_for, streets_after }
 import ./streets { Street, lay_streets }
 import ./town { Address, Shop }
 import ./weddings { Wedding, Week, announce, have_own_venues, last_week, would_take }
@@ -268,8 +268,7 @@ pub fn Game.end_week(edit self) -> Report {
 
   claim are_all_wanted(result.deliveries, old @weddings)
   claim is_as_smooth(@streets, old @streets)
-  claim @delivered == old @delivered + result.deliveries
-  claim @you.purse == old @you.purse + pay_due(:you, result.deliveries)
+  claim is_settled_as_reported(self, old self, result)
 
   var report = Report { deliveries: @deliveries() }
   @weddings = []
@@ -287,6 +286,25 @@ pub fn Game.end_week(edit self) -> Report {
   @week += 1
   @weddings = announce(@seed, @week)
   report
+}
+
+// The report tells all that happened to the money, the carts and the streets. Bruno invests first,
+// so Odile's paving has to gain her something that his didn't.
+pub spec fn is_settled_as_reported(after: Game, before: Game, report: Report) -> Bool {
+  made = report.deliveries
+  (brunos, odiles) = (investment_of(:bruno, report), investment_of(:odile, report))
+  between = streets_after(before.streets, brunos)
+  after.delivered == before.delivered + made
+    and report.investments.size == Int(brunos is not none) + Int(odiles is not none)
+    and is_accounted_for(after.you, before.you, pay_due(:you, made), none, before.streets)
+    and is_accounted_for(after.bruno, before.bruno, pay_due(:bruno, made), brunos, before.streets)
+    and is_accounted_for(after.odile, before.odile, pay_due(:odile, made), odiles, between)
+    and after.streets == streets_after(between, odiles)
+}
+
+pub spec fn investment_of(shop: Shop, report: Report) -> Investment? {
+  (_, investment) = try report.investments.first_where(((investor, _)) => investor == shop)
+  investment
 }
 
 proof fn still_honored(weddings: [Wedding], after: [Street], before: [Street], bakery: Bakery) {

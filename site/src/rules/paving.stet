@@ -45,13 +45,26 @@ pub fn gains(streets: [Street], id: Int, bakery: Bakery) -> List<Address> {
 
   before = bakery.reach(streets)
   after = bakery.reach(with_paved(streets, id))
-  venues.filter(venue => after.at(venue) > before.at(venue))
+  gained = venues.filter(venue => after.at(venue) > before.at(venue))
+  prove if gained.first() is some(venue) {
+    trip = bakery.trip(after.at(venue), venue)
+    venues.has(venue)
+      and is_possible(with_paved(streets, id), trip)
+      and not is_possible(streets, trip)
+  }
+
+  gained
 }
 
 // After this paving, there's a cake that the shop can deliver to some venue and couldn't before.
 pub spec fn extends_reach(streets: [Street], id: Int, bakery: Bakery) -> Bool {
-  0 <= id < streets.size and any venue in venues {
-    bakery.reach(with_paved(streets, id)).at(venue) > bakery.reach(streets).at(venue)
+  street = streets.get(id) else return false
+  paved = streets.with_item_at(id, Street { ..street, surface: :paved })
+  any venue in venues {
+    any tiers: Tiers {
+      trip = bakery.trip(tiers, venue)
+      is_possible(paved, trip) and not is_possible(streets, trip)
+    }
   }
 }
 

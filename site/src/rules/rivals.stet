@@ -21,6 +21,8 @@ pub fn invest(edit streets: List<Street>, edit rival: Bakery) -> Investment? {
     streets == old streets
   }
 
+  claim is_accounted_for(rival, old rival, 0, result, old streets)
+
   investment = try choose_investment(streets, rival)
   match investment {
     :buy(upgrade) => _ = rival.buy(upgrade)
@@ -31,6 +33,34 @@ pub fn invest(edit streets: List<Street>, edit rival: Bakery) -> Investment? {
   }
 
   investment
+}
+
+// The shop has got its pay, and has spent only the price of this investment, if there is one. If
+// that's paving, it extends the shop's own reach over these streets.
+pub spec fn is_accounted_for(
+  after: Bakery,
+  before: Bakery,
+  pay: Int,
+  investment: Investment?,
+  streets: [Street],
+) -> Bool {
+  spent = before.purse + pay - after.purse
+  after.takings == before.takings + pay and match investment {
+    none => spent == 0 and after.cart == before.cart
+    some(:buy(upgrade)) =>
+      before.cart.upgraded(upgrade) is some((cart, price)) and spent == price and after.cart == cart
+    some(:pave(id)) => extends_reach(streets, id, before)
+      and spent == paving_price(streets[id])
+      and after.cart == before.cart
+  }
+}
+
+pub spec fn streets_after(streets: [Street], investment: Investment?) -> [Street] {
+  if investment is some(:pave(id)) and streets.get(id) is some(street) {
+    return streets.with_item_at(id, Street { ..street, surface: :paved })
+  }
+
+  streets
 }
 
 // An upgrade comes first, since it helps nobody else.
