@@ -39,6 +39,16 @@ pub type Game {
   }
   // Whatever happens after a cake is booked, there's still a way to get it there whole.
   claim can_honor(@weddings, @streets, @you)
+  // This covers any kind of move that's added later, too.
+  claim every method { takes_nothing_away(self, old self) }
+
+// No street gets rougher, no cart gets worse, and nobody's takings fall.
+pub spec fn takes_nothing_away(after: Game, before: Game) -> Bool {
+  is_as_smooth(after.streets, before.streets) and every shop: Shop {
+    (now, was) = (after.bakery(shop), before.bakery(shop))
+    now.cart.extra_tiers() >= was.cart.extra_tiers() and now.takings >= was.takings
+  }
+}
 
 pub spec fn can_honor(weddings: [Wedding], streets: [Street], bakery: Bakery) -> Bool {
   every wedding in weddings {
@@ -53,6 +63,8 @@ pub fn Game.new(seed: Int) -> Game {
 }
 
 pub fn Game.bakery(self, shop: Shop) -> Bakery {
+  claim result.shop == shop
+
   match shop {
     :you => @you
     :bruno => @bruno
@@ -60,7 +72,18 @@ pub fn Game.bakery(self, shop: Shop) -> Bakery {
   }
 }
 
-pub fn Game.survey(self) -> Survey { @survey_over(@streets) }
+pub fn Game.survey(self) -> Survey {
+  // The map and the quotes both go by this, so each shop's limits have to be that shop's own.
+  claim every shop: Shop {
+    every end: Address {
+      every tiers: Tiers {
+        (tiers <= result.of(shop).at(end)) == is_possible(@streets, @bakery(shop).trip(tiers, end))
+      }
+    }
+  }
+
+  @survey_over(@streets)
+}
 
 // What each shop's reach would be, with today's carts, if these were the streets.
 pub fn Game.survey_over(self, streets: [Street]) -> Survey {
@@ -231,6 +254,12 @@ pub fn Game.deliveries(self) -> List<Delivery> {
   deliveries
 }
 
+pub spec fn are_the_weeks_cakes(deliveries: [Delivery], game: Game) -> Bool {
+  are_all_wanted(deliveries, game.weddings)
+    and (every wedding in game.weddings { is_kept(wedding, deliveries) })
+    and every made in deliveries { is_well_driven(made, game.streets, game.bakery(made.shop)) }
+}
+
 // If the wedding is booked, the player delivers just the cake that was agreed, for the agreed fee.
 pub spec fn is_kept(wedding: Wedding, deliveries: [Delivery]) -> Bool {
   if wedding.booking is some(booking) {
@@ -269,6 +298,7 @@ pub fn Game.end_week(edit self) -> Report {
   claim are_all_wanted(result.deliveries, old @weddings)
   claim is_as_smooth(@streets, old @streets)
   claim is_settled_as_reported(self, old self, result)
+  claim is_a_week_later(self, old self)
 
   var report = Report { deliveries: @deliveries() }
   @weddings = []
@@ -305,6 +335,26 @@ pub spec fn is_settled_as_reported(after: Game, before: Game, report: Report) ->
 pub spec fn investment_of(shop: Shop, report: Report) -> Investment? {
   (_, investment) = try report.investments.first_where(((investor, _)) => investor == shop)
   investment
+}
+
+// The season ends after its twelfth week, and no booking is carried over to be paid for again.
+pub spec fn is_a_week_later(after: Game, before: Game) -> Bool {
+  after.seed == before.seed
+    and after.week == min(before.week + 1, 12)
+    and after.is_over == (before.is_over or before.week == 12)
+    and every wedding in after.weddings { wedding.booking is none }
+}
+
+// So no move, yours or a rival's, lowers any shop's limit at any address.
+pub proof fn no_limit_ever_falls(after: Game, before: Game, shop: Shop, end: Address) {
+  require takes_nothing_away(after, before)
+  claim after.survey().of(shop).at(end) >= before.survey().of(shop).at(end)
+
+  limit = before.survey().of(shop).at(end)
+  if limit > 0 {
+    stays_possible(after.streets, before.streets, before.bakery(shop).trip(limit, end))
+    prove is_possible(after.streets, after.bakery(shop).trip(limit, end))
+  }
 }
 
 proof fn still_honored(weddings: [Wedding], after: [Street], before: [Street], bakery: Bakery) {

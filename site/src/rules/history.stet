@@ -1,8 +1,13 @@
 // A game is saved as its seed and its moves. Playing those again goes through the same rules, so no
 // saved text, however it was edited, can give a game that breaks them.
 import json { Json }
+import ./bakeries { can_afford }
 import ./carts { Tiers, Upgrade }
-import ./game { Game }
+import ./game {
+  Game, Report, are_the_weeks_cakes, can_book, can_cancel, can_pave, is_a_week_later,
+  is_booked_as_quoted, is_canceled, is_paved_as_billed, is_settled_as_reported, is_upgraded,
+  takes_nothing_away,
+}
 import ./town { Address }
 
 pub type Move = book(Address, Tiers) | cancel(Address) | pave(Int) | buy(Upgrade) | end_week
@@ -12,6 +17,10 @@ pub History is Json
 
 // Returns false if the rules refuse the move.
 pub fn make_move(edit game: Game, move: Move) -> Bool {
+  claim result == is_allowed(old game, move)
+  claim if result { follows_from(game, old game, move) } else { identical(game, old game) }
+  claim takes_nothing_away(game, old game)
+
   if game.is_over { return false }
   match move {
     :book(venue, tiers) => game.book(venue, tiers)
@@ -21,6 +30,29 @@ pub fn make_move(edit game: Game, move: Move) -> Bool {
     :end_week => {
       _ = game.end_week()
       true
+    }
+  }
+}
+
+pub spec fn is_allowed(game: Game, move: Move) -> Bool {
+  not game.is_over and match move {
+    :book(venue, tiers) => can_book(game, venue, tiers)
+    :cancel(venue) => can_cancel(game, venue)
+    :pave(id) => can_pave(game, id)
+    :buy(upgrade) => can_afford(game.you, upgrade)
+    :end_week => true
+  }
+}
+
+pub spec fn follows_from(after: Game, before: Game, move: Move) -> Bool {
+  match move {
+    :book(venue, tiers) => is_booked_as_quoted(after, before, venue, tiers)
+    :cancel(venue) => is_canceled(after, before, venue)
+    :pave(id) => is_paved_as_billed(after, before, id)
+    :buy(upgrade) => is_upgraded(after, before, upgrade)
+    :end_week => is_a_week_later(after, before) and any report: Report {
+      are_the_weeks_cakes(report.deliveries, before)
+        and is_settled_as_reported(after, before, report)
     }
   }
 }
