@@ -10,6 +10,10 @@ pub type Toll = Int where 0 <= it <= 1_000_000
 
 // Whether the route's streets join up, end to end, from `start` to `end`.
 pub spec fn leads(streets: [Street], route: [Int], start: Address, end: Address) -> Bool {
+  claim if result {
+    every id in route { 0 <= id < streets.size }
+  }
+
   last = route.last() else return start == end
   street = streets.get(last) else return false
   street.touches(end) and leads(streets, route[..route.size - 1], start, street.other_end(end))
@@ -23,6 +27,15 @@ pub spec fn total_toll(tolls: [Toll?], route: [Int]) -> Int {
   route.sum(id => if tolls.get(id) is some(some(toll)) { toll } else { 0 })
 }
 
+// What the route costs if a street that's used again is free, as it is once it has been paved.
+pub spec fn toll_paid_once(tolls: [Toll?], route: [Int]) -> Int {
+  range_list(0, tolls.size).sum(id => toll_if_used(tolls, route, id))
+}
+
+pub spec fn toll_if_used(tolls: [Toll?], route: [Int], id: Int) -> Int {
+  if route.has(id) and tolls.get(id) is some(some(toll)) { toll } else { 0 }
+}
+
 pub data Found { route: Route, cost: Int }
 
 // The cheapest open route from `start` to each address, in the order of `Address.all`.
@@ -33,6 +46,14 @@ pub fn cheapest_routes(streets: [Street], tolls: [Toll?], start: Address) -> Lis
     every other: Route {
       if leads(streets, other, start, end) and is_open(tolls, other) {
         result[Int(end)] is some(found) and found.cost <= total_toll(tolls, other)
+      }
+    }
+  }
+
+  claim every end: Address {
+    every other: Route {
+      if leads(streets, other, start, end) and is_open(tolls, other) {
+        is_within(result, end, toll_paid_once(tolls, other))
       }
     }
   }
@@ -53,6 +74,16 @@ pub fn cheapest_routes(streets: [Street], tolls: [Toll?], start: Address) -> Lis
     nothing_is_cheaper(streets, tolls, start, best, other, end)
   }
 
+  prove every end: Address {
+    every other: Route {
+      if leads(streets, other, start, end) and is_open(tolls, other) {
+        is_within(best, end, toll_paid_once(tolls, other))
+      }
+    }
+  } by {
+    doubling_back_saves_nothing(streets, tolls, start, best, other, end)
+  }
+
   best
 }
 
@@ -68,6 +99,10 @@ pub spec fn is_sound(streets: [Street], tolls: [Toll?], start: Address, best: [F
           and 0 <= found.cost == total_toll(tolls, found.route)
       }
     }
+}
+
+pub spec fn is_within(best: [Found?], end: Address, cost: Int) -> Bool {
+  best.get(Int(end)) is some(some(found)) and found.cost <= cost
 }
 
 fn is_shortcut(best: [Found?], from: Address, to: Address, toll: Toll) -> Bool {
@@ -126,4 +161,56 @@ proof fn nothing_is_cheaper(
   if other.last() is some(last) and streets.get(last) is some(street) {
     nothing_is_cheaper(streets, tolls, start, best, other[..other.size - 1], street.other_end(end))
   }
+}
+
+// A route that uses a street again only comes back to a corner that it has already paid to reach.
+proof fn doubling_back_saves_nothing(
+  streets: [Street],
+  tolls: [Toll?],
+  start: Address,
+  best: [Found?],
+  other: [Int],
+  end: Address,
+) {
+  require tolls.size == streets.size and is_sound(streets, tolls, start, best)
+  require every id in 0..streets.size { is_settled(best, streets[id], tolls[id]) }
+  require leads(streets, other, start, end) and is_open(tolls, other)
+
+  spec paid = toll_paid_once(tolls, other)
+  claim is_within(best, end, paid)
+  claim every id in other {
+    is_within(best, streets[id].from, paid) and is_within(best, streets[id].to, paid)
+  }
+
+  if other.last() is some(last) {
+    before = other[..other.size - 1]
+    doubling_back_saves_nothing(streets, tolls, start, best, before, streets[last].other_end(end))
+    last_toll_is_paid_if_new(tolls, other)
+  }
+}
+
+pub proof fn paying_once_is_no_dearer(tolls: [Toll?], route: [Int]) {
+  require is_open(tolls, route)
+  claim toll_paid_once(tolls, route) <= total_toll(tolls, route)
+
+  if route.size > 0 {
+    paying_once_is_no_dearer(tolls, route[..route.size - 1])
+    last_toll_is_paid_if_new(tolls, route)
+  }
+}
+
+proof fn last_toll_is_paid_if_new(tolls: [Toll?], route: [Int]) {
+  require route.size > 0 and is_open(tolls, route)
+
+  spec before = route[..route.size - 1]
+  spec last = route[route.size - 1]
+  claim toll_paid_once(tolls, route) - toll_paid_once(tolls, before)
+    == if before.has(last) { 0 } else { toll_if_used(tolls, route, last) }
+
+  sum_differs_at(
+    range_list(0, tolls.size),
+    last,
+    id => toll_if_used(tolls, route, id),
+    id => toll_if_used(tolls, before, id),
+  )
 }
