@@ -20,6 +20,7 @@ pub fn make_move(edit game: Game, move: Move) -> Bool {
   claim result == is_allowed(old game, move)
   claim if result { follows_from(game, old game, move) } else { identical(game, old game) }
   claim takes_nothing_away(game, old game)
+  claim terminates
 
   if game.is_over { return false }
   match move {

@@ -41,6 +41,7 @@ pub data Found { route: Route, cost: Int }
 // The cheapest open route from `start` to each address, in the order of `Address.all`.
 pub fn cheapest_routes(streets: [Street], tolls: [Toll?], start: Address) -> List<Found?> {
   require tolls.size == streets.size
+  claim terminates
   claim is_sound(streets, tolls, start, result)
   claim every end: Address {
     every other: Route {
@@ -62,7 +63,9 @@ pub fn cheapest_routes(streets: [Street], tolls: [Toll?], start: Address) -> Lis
   best[Int(start)] = Found { route: [], cost: 0 }
 
   // This is the Bellman-Ford search, which goes over the streets until none is a shortcut.
-  while try_every_street(streets, tolls, start, edit best) {}
+  while try_every_street(streets, tolls, start, edit best) {
+    decreases (unreached(best), total_cost(best))
+  }
 
   prove every end: Address {
     every other: Route {
@@ -118,6 +121,16 @@ spec fn is_settled(best: [Found?], street: Street, toll: Toll?) -> Bool {
   }
 }
 
+spec fn unreached(best: [Found?]) -> Int { best.count(found => found is none) }
+
+spec fn total_cost(best: [Found?]) -> Int { best.sum(found => max(found?.cost else 0, 0)) }
+
+// Either another address has been reached, or the same ones are reached for less.
+spec fn is_progress(after: [Found?], before: [Found?]) -> Bool {
+  unreached(after) < unreached(before)
+    or (unreached(after) == unreached(before) and total_cost(after) < total_cost(before))
+}
+
 // Returns whether any route improved.
 fn try_every_street(
   streets: [Street],
@@ -128,9 +141,12 @@ fn try_every_street(
   proved require tolls.size == streets.size and is_sound(streets, tolls, start, best)
   claim is_sound(streets, tolls, start, best)
   claim result or every id in 0..streets.size { is_settled(best, streets[id], tolls[id]) }
+  claim if result { is_progress(best, old best) }
 
   var has_improved = false
   for id, street in streets {
+    invariant if has_improved { is_progress(best, old best) } else { best == old best }
+
     toll = tolls[id] else continue
     from = if is_shortcut(best, street.from, street.to, toll) { street.from } else { street.to }
     to = street.other_end(from)
