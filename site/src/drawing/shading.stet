@@ -4,7 +4,7 @@ import ../rules/carts { most_tiers }
 import ../rules/quotes { Survey }
 import ../rules/reach { Limit, Reach }
 import ../rules/town { Address, Shop }
-import ./geometry { plot_of, position }
+import ./geometry { Point, plot_of, position }
 import ./shapes { Pen, blob, cream, disc, figure, ink, outline }
 
 // Each shop's shades run from plain sponge, for one tier, to its own icing, for seven.
@@ -29,6 +29,13 @@ pub fn shade(shop: Shop, limit: Limit) -> Literal {
   }
 }
 
+// No two limits share a shade, so the key tells which one a shade means.
+claim every shop: Shop {
+  every a: Limit {
+    every b: Limit { a == b or shade(shop, a) != shade(shop, b) }
+  }
+}
+
 pub table color_of(shop: Shop) -> Str {
   :you   => "#a31f56"
   :bruno => "#22509b"
@@ -36,6 +43,13 @@ pub table color_of(shop: Shop) -> Str {
 }
 
 pub fn draw_plots(pen: Pen, shop: Shop, reach: Reach) {
+  claim blob.calls.size == Address.all.size
+  claim before blob(_, color, corners, _) {
+    Address.all.get(blob.calls.size) is some(address)
+      and color == shade(shop, reach.at(address))
+      and identical(corners, plot_of(address))
+  }
+
   for address in Address.all {
     blob(pen, shade(shop, reach.at(address)), plot_of(address), 22.0)
   }
@@ -43,6 +57,19 @@ pub fn draw_plots(pen: Pen, shop: Shop, reach: Reach) {
 
 // Each shop's limit is always in the same place, and the one that shades the ground is the largest.
 pub fn draw_limits(pen: Pen, address: Address, survey: Survey, shown: Shop) {
+  claim figure.calls.size == 3 and disc.calls.size == 3
+  claim every shop: Shop {
+    any figure(_, _, text, x, y, _) returned _ {
+      is_place_of(shop, address, x, y) and text == "{survey.of(shop).at(address)}"
+    }
+  }
+
+  claim every shop: Shop {
+    any disc(_, color, x, y, _) returned _ {
+      is_place_of(shop, address, x, y) and color == shade(shop, survey.of(shop).at(address))
+    }
+  }
+
   for (shop, offset) in [(Shop.bruno, -21.0), (Shop.odile, 21.0), (Shop.you, 0.0)] {
     at = position(address).plus(offset, 13.0)
     limit = survey.of(shop).at(address)
@@ -51,4 +78,15 @@ pub fn draw_limits(pen: Pen, address: Address, survey: Survey, shown: Shop) {
     outline(pen, color_of(shop), 1.6)
     figure(pen, if limit == most_tiers { "white" } else { ink }, "{limit}", at.x, at.y, size)
   }
+}
+
+// The help says that the numbers are Bruno's, the player's and Odile's, in that order.
+pub spec fn is_place_of(shop: Shop, address: Address, x: F64, y: F64) -> Bool {
+  right = match shop {
+    :bruno => -21.0
+    :you => 0.0
+    :odile => 21.0
+  }
+
+  identical(Point(x, y), position(address).plus(right, 13.0))
 }

@@ -11,6 +11,12 @@ import ./shading { draw_limits, draw_plots }
 import ./shapes { Pen, caption, outline, oval, placed }
 
 pub fn draw_town(pen: Pen, streets: [Street], survey: Survey, shown: Shop) {
+  claim draw_plots.calls.size == 1 and draw_limits.calls.size == Address.all.size
+  claim before draw_plots(_, shop, reach) { shop == shown and reach == survey.of(shown) }
+  claim before draw_limits(_, address, limits, shop) {
+    Address.all.get(draw_limits.calls.size) == address and limits == survey and shop == shown
+  }
+
   draw_landscape(pen, () => draw_plots(pen, shown, survey.of(shown)))
   draw_cottages(pen, streets)
   for street in streets { draw_road(pen, curve_of(street), street.surface) }
