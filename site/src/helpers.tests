@@ -16,10 +16,14 @@ pub fn open_game(moves: List<Move> = []) -> BrowserTab {
 fn map_scale(tab: BrowserTab) -> F64 { tab.bounding_box(css("#town")).width / map_width }
 
 // The color of one of the map's canvases, at a point in the map's units.
-pub fn color(tab: BrowserTab, canvas: Str, at: Point) -> Text {
+pub fn color(tab: BrowserTab, canvas: Str, at: Point) -> Text { colors(tab, canvas, [at])[0] }
+
+pub fn colors(tab: BrowserTab, canvas: Str, points: [Point]) -> List<Text> {
   scale = map_scale(tab)
-  pixel = tab.color_at(css(canvas), at.x * scale, at.y * scale)
-  if pixel.a == 0 { "clear" } else { "#{pixel.r.hex(2)}{pixel.g.hex(2)}{pixel.b.hex(2)}" }
+  points.map(at => {
+    pixel = tab.color_at(css(canvas), at.x * scale, at.y * scale)
+    if pixel.a == 0 { "clear" } else { "#{pixel.r.hex(2)}{pixel.g.hex(2)}{pixel.b.hex(2)}" }
+  })
 }
 
 pub fn ground(tab: BrowserTab, address: Address) -> Text {

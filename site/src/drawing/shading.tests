@@ -1,0 +1,109 @@
+// These read the painted map at every address, and compare it with the limits, which are proved.
+import math { tau }
+import test_tabs { BrowserTab, css }
+import ../helpers { colors, open_game, pave }
+import ../rules/history { History, Move }
+
+with test_tabs
+
+// When this week ends, Bruno hires a driver and Odile paves Gull Rise.
+const first_week: List<Move> = [:pave(9), :pave(2), :book(:opera, 3), :book(:fish_hall, 6)]
+
+// After these, each shop has at least four different limits.
+const second_week: List<Move> = first_week + [:end_week, :pave(26), :pave(35)]
+
+fn reach_after(moves: List<Move>, shop: Shop) -> Reach {
+  History { seed: 2, moves }.replay().survey().of(shop)
+}
+
+// The shades for one tier up to seven.
+fn key_of(shop: Shop) -> List<Text> {
+  match shop {
+    :you => ["#f7f3e4", "#fbe6c8", "#fcd0ab", "#fab3a5", "#f796a5", "#ea739c", "#cb4483"]
+    :bruno => ["#f7f3e4", "#e2eedd", "#bbe0e0", "#9dcfe6", "#80b8e6", "#649ade", "#4575c8"]
+    :odile => ["#f7f3e4", "#f0e3e6", "#e0cbec", "#d0b3ea", "#bd9ae4", "#a77fd9", "#875ac4"]
+  }
+}
+
+fn show(tab: BrowserTab, shop: Shop) { tab.click(css(".shops .shop-{shop.name}")) }
+
+// The limits whose shades are among these colors.
+fn limits_among(seen: [Text], shop: Shop) -> List<Int> {
+  List.filled_by(7, below => below + 1).filter(limit => seen.has(key_of(shop)[limit - 1]))
+}
+
+// Streets, names and cottages hide some of the ground, so this looks all the way round.
+fn expect_ground(tab: BrowserTab, shop: Shop, moves: List<Move>) {
+  reach = reach_after(moves, shop)
+  for address in Address.all {
+    ring = List.filled_by(8, step => {
+      angle = (F64(step) + 0.5) * tau / 8.0
+      position(address).plus(52.0 * angle.cos(), 52.0 * angle.sin())
+    })
+
+    seen = limits_among(colors(tab, "#town", ring), shop)
+    expect "{address.label}: {seen}" == "{address.label}: [{reach.at(address)}]"
+  }
+}
+
+test "the ground at every address has the chosen shop's shade, as the season goes on" {
+  set_time_limit(120s)
+  shop = each(Shop.you, Shop.bruno, Shop.odile)
+  tab = open_game(moves: first_week)
+  show(tab, shop)
+  expect_ground(tab, shop, first_week)
+  for step in ["Deliver!", "Skip ahead", "On to week 2"] { tab.click(step) }
+  expect_ground(tab, shop, first_week + [:end_week])
+  for street in ["Barrel Run (cobbles)", "Almond Street (brick)"] { pave(tab, street) }
+
+  expect_ground(tab, shop, second_week)
+}
+
+test "the key gives each shade its number" {
+  tab = open_game()
+  for shop in Shop.all {
+    show(tab, shop)
+    for below, hex in key_of(shop) {
+      parts = [1, 3, 5].map(at => "{hex[at..at + 2].parse_digits(16) else never}")
+      expect tab.attribute(css(".ramp li", text: "{below + 1}"), "style")
+        == "background-color: rgb({parts.join(", ")});"
+    }
+  }
+}
+
+// The middles of a grid of pixels across this shop's digit.
+fn across_digit(shop: Shop, address: Address) -> List<Point> {
+  right = match shop {
+    :bruno => -21.0
+    :you => 0.0
+    :odile => 21.0
+  }
+
+  corner = position(address).plus(right - 3.75, 8.75)
+  List.filled_by(30, at => corner.plus(F64(at % 5) * 2.0, F64(at / 5) * 2.0))
+}
+
+// The font differs between machines, so the digits are compared with each other. Which digit stands
+// for which limit is proved of `draw_limits`.
+test "every disc has its limit's shade, and two digits look alike just when their limits are equal" {
+  set_time_limit(120s)
+  shop = each(Shop.you, Shop.bruno, Shop.odile)
+  (tab, reach) = (open_game(moves: second_week), reach_after(second_week, shop))
+
+  // A shop's digits are large while it's chosen, and small while another is.
+  for shown in [shop, if shop == :you { :odile } else { :you }] {
+    show(tab, shown)
+    var strokes = List<List<Bool>>()
+    for address in Address.all {
+      seen = colors(tab, "#town", across_digit(shop, address))
+      expect limits_among(seen, shop) == [reach.at(address)]
+      strokes.push(seen.map(color => not key_of(shop).has(color)))
+    }
+
+    for a in Address.all {
+      expect strokes[Int(a)].has(true)
+      expect Address.all.filter(b => strokes[Int(b)] == strokes[Int(a)])
+        == Address.all.filter(b => reach.at(b) == reach.at(a))
+    }
+  }
+}
