@@ -1,7 +1,7 @@
 // Where things lie on the map, in the map's own units.
 import math { tau }
 import ../rules/streets { Street }
-import ../rules/town { Address }
+import ../rules/town { Address, Shop }
 
 pub const map_width = 1100.0
 pub const map_height = 780.0
@@ -25,6 +25,17 @@ pub fn balloon_position(venue: Address) -> Point {
   is_on_left = venue is :belfry | :dairy | :guildhall | :market | :windmill | :tithe_barn
     | :orangery | :wine_press | :old_baths
   position(venue).plus(if is_on_left { -38.0 } else { 38.0 }, -44.0)
+}
+
+// The middle of the disc that has this shop's limit.
+pub fn limit_position(address: Address, shop: Shop) -> Point {
+  right = match shop {
+    :bruno => -21.0
+    :you => 0.0
+    :odile => 21.0
+  }
+
+  position(address).plus(right, 13.0)
 }
 
 // A street's line on the map, which is a quadratic curve.
@@ -54,6 +65,17 @@ pub fn Curve.distance(self, point: Point) -> F64 {
   }
 
   nearest
+}
+
+// A route is piped on in pearls, which stop short of each address and its limits.
+pub fn pearls_along(street: Street) -> List<Point> {
+  curve = curve_of(street)
+  length = curve.start.distance(curve.end)
+  each_side = ((length / 2.0 - 30.0) / 12.0).to_int_clamped(0, 100)
+  limits = Shop.all.flat_map(shop => [street.from, street.to].map(end => limit_position(end, shop)))
+  List
+    .filled_by(2 * each_side + 1, step => curve.at(0.5 + F64(step - each_side) * 12.0 / length))
+    .filter(pearl => limits.all(limit => limit.distance(pearl) >= 15.0))
 }
 
 // The corners of an address's plot, which is the land nearby that's closer to it than to any other.

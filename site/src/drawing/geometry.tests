@@ -15,3 +15,16 @@ test "a plot holds only land that's nearest to its own address" {
     expect Address.all.min_by(other => position(other).distance(corner)) == address
   }
 }
+
+test "every street has pearls, and none of them reaches a digit" {
+  for street in lay_streets(1) {
+    pearls = pearls_along(street)
+    expect pearls.size >= 4
+    for address in Address.all {
+      for shop in Shop.all {
+        // A pearl's radius is 6.4 with its outline, and a large digit reaches 8 from its middle.
+        expect pearls.all(pearl => pearl.distance(limit_position(address, shop)) > 6.4 + 8.0)
+      }
+    }
+  }
+}

@@ -6,7 +6,7 @@ import ../rules/paving { with_paved }
 import ../rules/streets { Street }
 import ../rules/town { Shop, venues }
 import ../rules/weddings { Wedding }
-import ./geometry { Point, balloon_position, curve_of, position }
+import ./geometry { Point, balloon_position, curve_of, pearls_along, position }
 import ./shading { color_of }
 import ./shapes {
   Pen, box, cream, disc, figure, fill, gold, ink, line, outline, placed, polygon, tag,
@@ -41,14 +41,9 @@ pub fn draw_advice(pen: Pen, streets: [Street], advice: Advice) {
   }
 }
 
-// A route is piped on in pearls, which stop short of each address so as not to hide it.
 pub fn draw_route(pen: Pen, streets: [Street], route: [Int], color: Str) {
   for id in route {
-    curve = curve_of(streets[id])
-    length = curve.start.distance(curve.end)
-    each_side = ((length / 2.0 - 30.0) / 12.0).to_int_clamped(0, 100)
-    for step in -each_side..=each_side {
-      at = curve.at(0.5 + F64(step) * 12.0 / length)
+    for at in pearls_along(streets[id]) {
       disc(pen, color, at.x, at.y, 5.5)
       outline(pen, ink, 1.8)
     }

@@ -4,7 +4,7 @@ import ../rules/carts { most_tiers }
 import ../rules/quotes { Survey }
 import ../rules/reach { Limit, Reach }
 import ../rules/town { Address, Shop }
-import ./geometry { Point, plot_of, position }
+import ./geometry { Point, limit_position, plot_of, position }
 import ./shapes { Pen, blob, cream, disc, figure, ink, outline }
 
 // Each shop's shades run from plain sponge, for one tier, to its own icing, for seven.
@@ -70,8 +70,8 @@ pub fn draw_limits(pen: Pen, address: Address, survey: Survey, shown: Shop) {
     }
   }
 
-  for (shop, offset) in [(Shop.bruno, -21.0), (Shop.odile, 21.0), (Shop.you, 0.0)] {
-    at = position(address).plus(offset, 13.0)
+  for shop in [Shop.bruno, :odile, :you] {
+    at = limit_position(address, shop)
     limit = survey.of(shop).at(address)
     (radius, size) = if shop == shown { (12.0, 16) } else { (8.5, 12) }
     disc(pen, shade(shop, limit), at.x, at.y, radius)

@@ -1,7 +1,7 @@
 // These read the painted map at every address, and compare it with the limits, which are proved.
 import math { tau }
 import test_tabs { BrowserTab, css }
-import ../helpers { colors, open_game, pave }
+import ../helpers { colors, middle_of, open_game, pave }
 import ../rules/history { History, Move }
 
 with test_tabs
@@ -106,4 +106,12 @@ test "every disc has its limit's shade, and two digits look alike just when thei
         == Address.all.filter(b => reach.at(b) == reach.at(a))
     }
   }
+}
+
+test "a marked street doesn't cover the digit at its end" {
+  tab = open_game()
+  tab.click("Paving")
+  tab.type("Street", "Sandal Path (brick)")
+  expect colors(tab, "#marks", [middle_of("Sandal Path")]) == ["#ff8a3d"]
+  expect colors(tab, "#marks", across_digit(:odile, :cloister)).count(seen => seen != "clear") == 0
 }
