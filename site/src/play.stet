@@ -22,6 +22,9 @@ pub live survey = @game.survey()
 pub live runs = schedule(@saturday?.report.deliveries else [])
 pub live are_carts_out = @minute < last_minute(@runs)
 
+// A reload gives back just the game that's being played.
+tested claim @latest == @history.replay()
+
 fn new_town() -> History { History { seed: Random.below(1_000_000) } }
 
 fn follow_other_tab() { resume(@saved.value) }
@@ -38,6 +41,11 @@ pub fn start_again(in_same_town: Bool) {
 }
 
 pub fn make(move: Move) -> ignorable Bool {
+  // A move is saved once if the rules accept it, and otherwise not at all.
+  claim make_move.calls.size == 1 and record.calls.size == Int(result)
+  claim every make_move(_, made) returned is_accepted { made == move and is_accepted == result }
+  claim before record(recorded) { recorded == move }
+
   if not make_move(edit @latest, move) { return false }
   record(move)
   true

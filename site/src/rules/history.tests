@@ -1,3 +1,6 @@
+import random
+import ./town { venues }
+
 test "a saved move that the rules refuse is left out" {
   game = History {
     seed: 2,
@@ -10,4 +13,28 @@ test "a saved move that the rules refuse is left out" {
 test "nothing can be done once the season is over" {
   var game = History { seed: 2, moves: List.filled(12, :end_week) }.replay()
   expect game.is_over and not make_move(edit game, :pave(0)) and not make_move(edit game, :end_week)
+}
+
+// These name real weddings and streets, so that many are accepted, and many are refused.
+fn any_move(game: Game, edit rng: random.Rng) -> Move {
+  venue = game.weddings[rng.below(game.weddings.size)].venue
+  match rng.below(16) {
+    0..=8 => :book(venue, rng.between(1, 7))
+    9 | 10 => :cancel(venue)
+    11..=13 => :pave(rng.between(-1, game.streets.size))
+    14 => :buy(Upgrade.all[rng.below(2)])
+    else => :end_week
+  }
+}
+
+// The proofs say nothing of a move that panics.
+test "a season of any moves reaches its end, and its accepted moves replay it" (seed: Int) {
+  var rng = random.new(seed), game = Game(seed), history = History { seed }
+  while not game.is_over {
+    move = any_move(game, edit rng)
+    if make_move(edit game, move) { history.moves.push(move) }
+  }
+
+  expect json.decode<History>(json.encode(history)).replay() == game
+  expect game.delivered.all(made => venues.has(made.wedding.venue) and made.route.size > 0)
 }
