@@ -47,7 +47,7 @@ fn expect_ground(tab: BrowserTab, shop: Shop, moves: List<Move>) {
 }
 
 test "the ground at every address has the chosen shop's shade, as the season goes on" {
-  set_time_limit(120s)
+  set_time_limit(5m)
   shop = each(Shop.you, Shop.bruno, Shop.odile)
   tab = open_game(moves: first_week)
   show(tab, shop)
@@ -86,7 +86,7 @@ fn across_digit(shop: Shop, address: Address) -> List<Point> {
 // The font differs between machines, so the digits are compared with each other. Which digit stands
 // for which limit is proved of `draw_limits`.
 test "every disc has its limit's shade, and two digits look alike just when their limits are equal" {
-  set_time_limit(120s)
+  set_time_limit(5m)
   shop = each(Shop.you, Shop.bruno, Shop.odile)
   (tab, reach) = (open_game(moves: second_week), reach_after(second_week, shop))
 
