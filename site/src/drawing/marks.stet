@@ -15,6 +15,15 @@ import ./town_picture { draw_name }
 
 // A balloon shows how many tiers the couple wants, and turns green once they're booked.
 pub fn draw_balloon(pen: Pen, wedding: Wedding, is_raised: Bool) {
+  claim figure.calls.size == 1
+  claim before figure(_, _, text, _, _, _) {
+    if wedding.booking is some(booking) {
+      text == "{booking.tiers}"
+    } else {
+      text == "{wedding.wish}"
+    }
+  }
+
   at = balloon_position(wedding.venue)
   knot = at.toward(position(wedding.venue), 0.5)
   line(pen, ink, 1.0, [(at.x, at.y + 16.0), (knot.x, knot.y + 12.0)])
@@ -63,6 +72,14 @@ fn draw_warning(pen: Pen, at: Point) {
 
 // Marks a street, and each venue where paving it would raise this shop's limit.
 pub fn draw_proposal(pen: Pen, game: Game, id: Int, shop: Shop) {
+  claim before tag(_, _, text, at) {
+    any venue in venues {
+      now = game.bakery(shop).reach(game.streets).at(venue)
+      then = game.bakery(shop).reach(with_paved(game.streets, id)).at(venue)
+      now != then and text == "{now} → {then}" and identical(at, position(venue).plus(0.0, -14.0))
+    }
+  }
+
   draw_route(pen, game.streets, [id], "#ff8a3d")
   before = game.bakery(shop).reach(game.streets)
   after = game.bakery(shop).reach(with_paved(game.streets, id))

@@ -39,6 +39,11 @@ pub fn Survey.quote(self, wedding: Wedding, tiers: Tiers) -> Booking? {
   claim if tiers == @offer(:you, wedding) { result is not none }
   claim (result is not none) == (tiers <= @you.at(wedding.venue) and would_take(wedding, tiers))
 
+  // No couple pays more than the full fee for a new contract, or less than half of it.
+  claim if result is some(booking) and wedding.booking?.tiers != tiers {
+    0 < wedding.fee(tiers, 0) / 2 <= booking.fee <= wedding.fee(tiers, 0)
+  }
+
   // Asking again for the cake that's booked never changes its fee.
   claim if result is not none and wedding.booking?.tiers == tiers { result == wedding.booking }
 
