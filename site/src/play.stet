@@ -22,9 +22,6 @@ pub live survey = @game.survey()
 pub live runs = schedule(@saturday?.report.deliveries else [])
 pub live are_carts_out = @minute < last_minute(@runs)
 
-// A reload gives back just the game that's being played.
-tested claim @latest == @history.replay()
-
 fn new_town() -> History { History { seed: Random.below(1_000_000) } }
 
 fn follow_other_tab() { resume(@saved.value) }

@@ -1,3 +1,4 @@
+import json
 import test_tabs { css, open_blank_tab, open_tab }
 import ./helpers { open_game, pave, plan_first_week, purse }
 
@@ -12,6 +13,25 @@ test "a first visit's town and moves survive a reload" {
   (weddings, left) = (tab.texts(css(".weddings li")), purse(tab))
   tab.reload()
   expect tab.texts(css(".weddings li")) == weddings and purse(tab) == left and left != "£350"
+}
+
+test "every kind of move is saved once, in order, and a reload shows the same game" {
+  tab = open_game()
+  plan_first_week(tab)
+  for step in ["Cancel the booking", "Book 6 tiers", "Deliver!", "Skip ahead", "On to week 2"] {
+    tab.click(step)
+  }
+
+  for step in ["Cart", "Hire for £600", "Weddings"] { tab.click(step) }
+  moves: List<Move> = [
+    :pave(9), :pave(2), :book(:opera, 3), :book(:fish_hall, 6), :cancel(:fish_hall),
+    :book(:fish_hall, 6), :end_week, :buy(:driver),
+  ]
+  expect tab.stored(:local, "season") == json.encode(History { seed: 2, moves })
+
+  shown = tab.texts(css(".figures dd, .weddings li"))
+  tab.reload()
+  expect tab.texts(css(".figures dd, .weddings li")) == shown
 }
 
 test "a reload while the carts are out pays for the week just once" {
