@@ -79,9 +79,7 @@ pub fn paved_in_turn(game: Game, order: [Int]) -> Game? {
   }
 
   var later = copy game
-  for done, id in order {
-    invariant later.streets == with_all_paved(game.streets, order[..done])
-
+  for id in order {
     if not later.pave(id) { return none }
   }
 

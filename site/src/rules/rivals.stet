@@ -77,6 +77,8 @@ fn choose_investment(streets: [Street], rival: Bakery) -> Investment? {
   var best: Investment? = none, most_gained = least_gain - 1
   for id, street in streets {
     invariant most_gained >= 0
+
+    // Only a street that the rival gains by, and can pay for, is ever the best so far.
     invariant if best is some(:pave(chosen)) {
       extends_reach(streets, chosen, rival) and paving_price(streets[chosen]) <= budget
     }

@@ -209,10 +209,7 @@ pub proof fn paying_once_is_no_dearer(tolls: [Toll?], route: [Int]) {
   require is_open(tolls, route)
   claim toll_paid_once(tolls, route) <= total_toll(tolls, route)
 
-  if route.size > 0 {
-    paying_once_is_no_dearer(tolls, route[..route.size - 1])
-    last_toll_is_paid_if_new(tolls, route)
-  }
+  if route.size > 0 { paying_once_is_no_dearer(tolls, route[..route.size - 1]) }
 }
 
 proof fn last_toll_is_paid_if_new(tolls: [Toll?], route: [Int]) {

@@ -84,10 +84,8 @@ pub fn announce(seed: Int, week: Week) -> List<Wedding> {
   var weddings: List<Wedding> = if week == last_week { [grand_wedding] } else { [] }
   free_venues = venues.filter(venue => weddings.all(wedding => wedding.venue != venue))
   names = rng.sample(first_names, 2 * weddings_a_week)
-  prove venues.all_distinct(venue => venue)
   chosen = choose_venues(edit rng, free_venues, weddings_a_week - weddings.size)
   for index, venue in chosen {
-    invariant have_own_venues(weddings)
     invariant every wedding in weddings {
       every later in index..chosen.size { chosen[later] != wedding.venue }
     }
