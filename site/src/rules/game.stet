@@ -163,6 +163,8 @@ pub fn Game.bill(self, id: Int) -> Bill {
   claim result.you + result.bruno + result.odile == paving_price(@streets[id])
   claim if result.bruno > 0 { extends_reach(@streets, id, @bruno) }
   claim if result.odile > 0 { extends_reach(@streets, id, @odile) }
+  claim result.bruno == rival_share(@streets, id, @bruno)
+  claim result.odile == rival_share(@streets, id, @odile)
 
   (bruno, odile) = (rival_share(@streets, id, @bruno), rival_share(@streets, id, @odile))
   Bill { you: paving_price(@streets[id]) - bruno - odile, bruno, odile }
@@ -200,8 +202,7 @@ pub spec fn can_pave(game: Game, id: Int) -> Bool {
     and game.bill(id).you <= game.you.purse
 }
 
-// The street is paved, each shop pays its part of the bill that was shown, and nothing else
-// changes.
+// The street is paved, each shop pays its part of the bill, and nothing else changes.
 pub spec fn is_paved_as_billed(after: Game, before: Game, id: Int) -> Bool {
   (streets, you, bruno, odile) = (after.streets, after.you, after.bruno, after.odile)
   identical(after, Game { ..before, streets, you, bruno, odile })
