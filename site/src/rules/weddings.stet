@@ -84,6 +84,9 @@ pub fn announce(seed: Int, week: Week) -> List<Wedding> {
   var weddings: List<Wedding> = if week == last_week { [grand_wedding] } else { [] }
   free_venues = venues.filter(venue => weddings.all(wedding => wedding.venue != venue))
   names = rng.sample(first_names, 2 * weddings_a_week)
+
+  // A sample only promises different positions, so the town has to list each venue once.
+  prove venues.all_distinct(venue => venue)
   chosen = choose_venues(edit rng, free_venues, weddings_a_week - weddings.size)
   for index, venue in chosen {
     invariant every wedding in weddings {
