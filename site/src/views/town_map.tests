@@ -53,3 +53,12 @@ test "dragging the zoomed map doesn't choose the street under the pointer" {
   tab.pointer_up()
   expect tab.count(css(".sheet")) == 0 and tab.is_visible("Kit & Dara")
 }
+
+test "a street that was chosen in the last week isn't marked beside the results" {
+  tab = open_game(moves: List.filled(11, :end_week))
+  click_map(tab, middle_of("Herring Quay"))
+  expect color(tab, "#marks", middle_of("Herring Quay")) == "#ff8a3d"
+  for step in ["Skip this week", "Skip it", "Skip ahead", "See the results"] { tab.click(step) }
+  expect color(tab, "#marks", middle_of("Herring Quay")) == "clear"
+  expect color(tab, "#marks", position(:ropeyard).plus(0.0, -22.0)) == "clear"
+}
