@@ -48,8 +48,9 @@ pub fn return_to_wedding() {
   @tiers = max(@tiers, play.survey.offer(:you, chosen))
 }
 
+// The week's number stays the same when the season ends.
 task clear_each_week {
-  restart on play.game.seed, play.game.week
+  restart on play.game.seed, play.game.week, play.game.is_over
 
   (@tab, @street, @venue) = (:weddings, none, none)
 }
