@@ -181,3 +181,19 @@ test "a cake that needs a better cart shows the most it could earn, and nothing 
     == "Fees are 30% higher in the Vineyards. "
       + "Your cart needs improving first, and £1,300 is the most that this cake could earn."
 }
+
+test "the most that a cake could earn is said to leave out the tip, which can take it higher" {
+  tab = open_game(moves: to_second_week + List.filled(5, Move.end_week))
+  tab.click("Felix & Milo")
+  tab.click("7 tiers")
+  said = competition(tab)
+  for step in ["Cart", "Hire for £600", "Weddings", "Book 7 tiers", "Deliver!", "Skip ahead"] {
+    tab.click(step)
+  }
+
+  // Herring Quay takes three minutes, so the tip is 22%, and Marta keeps only 10%.
+  expect tab.is_visible("You earned £1,120.")
+  expect said
+    == "Your cart needs improving first, "
+      + "and £1,000 is the most that this cake could earn, before any tip."
+}
