@@ -109,13 +109,18 @@ pub proof fn advice_earns_the_forecast(
   prove later.streets == with_all_paved(game.streets, works.too_rough)
 }
 
-// No paving, and no cart that the player could buy, earns more than a fee that's called the most.
+// No paving, and no cart that the player could buy, earns more than a fee that's called the most,
+// apart from the tip.
 pub proof fn nothing_earns_more(game: Game, wedding: Wedding, tiers: Tiers, later: Game) {
   require forecast(game, wedding, tiers).reason == :at_most
   require is_as_smooth(later.streets, game.streets)
   require later.bruno.cart == game.bruno.cart and later.odile.cart == game.odile.cart
   claim if later.survey().quote(wedding, tiers) is some(booking) {
     booking.fee <= forecast(game, wedding, tiers).fee
+  }
+
+  claim if advise(later, wedding, tiers) is :ready(delivery) {
+    delivery.earnings() - delivery.tip() <= forecast(game, wedding, tiers).fee
   }
 
   paving_never_reduces_reach(later.streets, game.streets, game.bruno, wedding.venue)

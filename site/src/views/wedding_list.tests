@@ -197,3 +197,29 @@ test "the most that a cake could earn is said to leave out the tip, which can ta
     == "Your cart needs improving first, "
       + "and £1,000 is the most that this cake could earn, before any tip."
 }
+
+// Every sum of money in these words, in order.
+fn sums_in(words: Str) -> List<Int> {
+  words.words().list().filter_map(word => {
+    (try word.strip_prefix("£")).replace(",", "").replace(".", "").to_int()
+  })
+}
+
+// These are all the seven-tier cakes that this player can afford to deliver, in the whole season.
+test "no cake earns more than was said to be the most, once the cart and the streets allow it" {
+  set_time_limit(2m)
+  (week, couple) =
+    each((7, "Felix & Milo"), (10, "Juno & Theo"), (11, "Greta & Lena"), (12, "Basil & Ivo"))
+  tab = open_game(moves: to_second_week + List.filled(week - 2, Move.end_week))
+  for step in [couple, "7 tiers"] { tab.click(step) }
+  said = competition(tab)
+  for step in ["Cart", "Hire for £600", "Weddings"] { tab.click(step) }
+  for street in advised_streets(tab) {
+    for step in [street, css(".sheet .primary")] { tab.click(step) }
+  }
+
+  tip = sums_in(tab.texts(css(".earnings"))[0])[1]
+  for step in ["Book 7 tiers", "Deliver!", "Skip ahead"] { tab.click(step) }
+  earned = sums_in(tab.texts(css(".desk footer p"))[0])[0]
+  expect earned <= sums_in(said)[0] + if said.contains("before any tip") { tip } else { 0 }
+}
