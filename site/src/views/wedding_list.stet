@@ -139,7 +139,8 @@ fn explain(shown: Forecast) -> Text {
       :beaten =>
         "{best.rival.label} could bring {tier_count(best.offer)}, so the fee would be halved."
     }
-    :at_most => "Your cart needs improving first, and {pounds(shown.fee)} is the most that this cake could earn."
+    :at_most => "Your cart needs improving first, "
+      + "and {pounds(shown.fee)} is the most that this cake could earn, before any tip."
   }
 }
 

@@ -179,7 +179,8 @@ test "a cake that needs a better cart shows the most it could earn, and nothing 
   expect tab.has_text(css(".obstacles"), "Your cart needs springs or a steadier driver.")
   expect competition(tab)
     == "Fees are 30% higher in the Vineyards. "
-      + "Your cart needs improving first, and £1,300 is the most that this cake could earn."
+      + "Your cart needs improving first, "
+      + "and £1,300 is the most that this cake could earn, before any tip."
 }
 
 test "the most that a cake could earn is said to leave out the tip, which can take it higher" {
@@ -221,5 +222,5 @@ test "no cake earns more than was said to be the most, once the cart and the str
   tip = sums_in(tab.texts(css(".earnings"))[0])[1]
   for step in ["Book 7 tiers", "Deliver!", "Skip ahead"] { tab.click(step) }
   earned = sums_in(tab.texts(css(".desk footer p"))[0])[0]
-  expect earned <= sums_in(said)[0] + if said.contains("before any tip") { tip } else { 0 }
+  expect said.ends_with("before any tip.") and earned - tip <= sums_in(said)[0]
 }
