@@ -1,4 +1,4 @@
-// The page tests all play in the town of seed 2, and their figures are worked out from its streets.
+// Most page tests play in the town of seed 2, and their figures are worked out from its streets.
 import json
 import test_tabs { BrowserTab, css, open_blank_tab }
 import ./drawing/geometry { Point, curve_of, map_width, position }
@@ -6,9 +6,9 @@ import ./rules/history { History, Move }
 import ./rules/streets { lay_streets }
 import ./rules/town { Address }
 
-pub fn open_game(moves: List<Move> = []) -> BrowserTab {
+pub fn open_game(moves: List<Move> = [], seed: Int = 2) -> BrowserTab {
   tab = open_blank_tab()
-  tab.store(:local, "season", json.encode(History { seed: 2, moves }))
+  tab.store(:local, "season", json.encode(History { seed, moves }))
   tab.visit("/")
   tab
 }

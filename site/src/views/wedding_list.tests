@@ -224,3 +224,19 @@ test "no cake earns more than was said to be the most, once the cart and the str
   earned = sums_in(tab.texts(css(".desk footer p"))[0])[0]
   expect said.ends_with("before any tip.") and earned - tip <= sums_in(said)[0]
 }
+
+test "the cheapest cure is said to leave out the rivals' shares, which can make another cheaper" {
+  tab = open_game(seed: 24)
+  for step in ["Felix & Noor", "3 tiers"] { tab.click(step) }
+  said = tab.texts(css(".obstacles p"))
+  expect advised_streets(tab) == ["Pudding Lane", "The Rattle"]
+
+  // No rival gains by those two, but they pay £340 of the £645 for these, in this order.
+  for street in ["Lemon Climb (rubble)", "Tar Alley (rubble)"] { pave(tab, street) }
+  tab.click("Book 3 tiers")
+  expect purse(tab) == "£45"
+  expect said == [
+    "Every route is too rough for 3 tiers. "
+      + "The cheapest cure, before any rival’s share, is £530 of paving:",
+  ]
+}
