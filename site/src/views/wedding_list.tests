@@ -240,3 +240,24 @@ test "the cheapest cure is said to leave out the rivals' shares, which can make 
       + "The cheapest cure, before any rival’s share, is £530 of paving:",
   ]
 }
+
+// `advise` is proved to give the least sum of whole bills, so that's what the page has to call it.
+test "every locked height's cure is priced at its streets' whole bills, and says so" {
+  set_time_limit(2m)
+  tab = open_game()
+  tab.click(each("Kit & Dara", "Nell & Fern", "Bea & Jude", "Ines & Rosa"))
+  locked = tab.texts(css(".ladder .locked b"))
+  expect locked != []
+  for tiers in locked {
+    tab.click("{tiers} tiers")
+    (said, streets) = (tab.texts(css(".obstacles p"))[0], advised_streets(tab))
+    var bills = 0
+    for street in streets {
+      tab.click(street)
+      bills += sums_in(tab.texts(css(".bill li"))[0])[0]
+      tab.click("Weddings")
+    }
+
+    expect sums_in(said) == [bills] and said.contains("before any rival’s share")
+  }
+}
