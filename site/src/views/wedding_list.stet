@@ -170,7 +170,7 @@ view Obstacles(works: Roadworks) {
   <div class="obstacles">
     <p>
       "Every route is too rough for {tier_count(selection.tiers)}. "
-      "The cheapest cure is {pounds(works.price)} of paving, less any rival’s share:"
+      "The cheapest cure, before any rival’s share, is {pounds(works.price)} of paving:"
     </p>
     for id in works.too_rough {
       <button class="small" on.click={selection.choose_street(id)}>
