@@ -54,7 +54,13 @@ fn record(move: Move) {
   @saved.set(@history)
 }
 
+// This is `make(:end_week)`, but it keeps the report to show.
 pub fn end_week() {
+  claim Game.end_week.calls.size == Int(not old @latest.is_over)
+  claim record.calls.size == Game.end_week.calls.size
+  claim before record(recorded) { recorded == :end_week }
+
+  if @latest.is_over { return }
   town = copy @latest
   @saturday = Saturday { town, report: @latest.end_week() }
   record(:end_week)
