@@ -10,6 +10,11 @@ pub table Rosette | label: Str {
 }
 
 pub fn has_won(game: Game, rosette: Rosette) -> Bool {
+  // The rosette for takings always agrees with the final standings.
+  claim if rosette == :top_takings {
+    result == (game.is_over and standings(game)[0].shop == :you)
+  }
+
   yours = game.delivered.filter(delivery => delivery.shop == :you)
   match rosette {
     :seven_tiers => yours.any(delivery => delivery.tiers == most_tiers)
@@ -20,5 +25,9 @@ pub fn has_won(game: Game, rosette: Rosette) -> Bool {
 
 // The shops in order of their takings. The player has to pass a rival to be placed above them.
 pub fn standings(game: Game) -> List<Bakery> {
+  claim result.size == 3 and result[0].takings >= result[1].takings >= result[2].takings
+  claim (result[0].shop == :you)
+    == (game.you.takings > game.bruno.takings and game.you.takings > game.odile.takings)
+
   [game.bruno, game.odile, game.you].sorted_by(bakery => -bakery.takings)
 }

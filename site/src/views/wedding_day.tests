@@ -58,6 +58,7 @@ test "what the news says of a rival shows in their limits next week" {
   tab.click("Deliver!")
   tab.click("Skip ahead")
   expect tab.is_visible("Bruno is hiring a steadier driver.")
+  expect tab.is_visible("Odile is paving Gull Rise, which you can use too.")
   tab.click("On to week 2")
   tab.click("Bruno")
   expect tab.is_visible("Cobbles 3 tiers")
