@@ -11,9 +11,7 @@ pub table Rosette | label: Str {
 
 pub fn has_won(game: Game, rosette: Rosette) -> Bool {
   // The rosette for takings always agrees with the final standings.
-  claim if rosette == :top_takings {
-    result == (game.is_over and standings(game)[0].shop == :you)
-  }
+  claim if rosette == :top_takings { result == (game.is_over and standings(game)[0].shop == :you) }
 
   yours = game.delivered.filter(delivery => delivery.shop == :you)
   match rosette {
