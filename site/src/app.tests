@@ -1,6 +1,6 @@
 import test_tabs { css }
 import ./drawing/geometry { position }
-import ./helpers { color, ground, open_game, purse }
+import ./helpers { color, ground, open_game, purse, wedding_of }
 
 with test_tabs
 
@@ -46,7 +46,7 @@ test "a new game is only started after asking, even while the carts are out" {
 test "every tab of the desk fits a phone" {
   tab = open_game()
   tab.resize(360, 740)
-  for step in ["Olive & Elio", "Paving", "Cart", "Rivals"] {
+  for step in [wedding_of("Olive & Elio"), "Paving", "Cart", "Rivals"] {
     tab.click(step)
     expect not tab.overflows_horizontally(css("html"))
   }

@@ -32,6 +32,11 @@ pub fn ground(tab: BrowserTab, address: Address) -> Text {
 
 pub fn purse(tab: BrowserTab) -> Text { tab.texts(css(".purse dd")).join("") }
 
+// A wedding's button and a height's are found by what they show, since their names have fees in them.
+pub fn wedding_of(couple: Str) -> Text { css(".heading", showing: couple) }
+
+pub fn height_of(tiers: Int) -> Text { css(".ladder b", text: "{tiers}") }
+
 pub fn pave(tab: BrowserTab, street: Str) {
   tab.click("Paving")
   tab.type("Street", street)
@@ -60,8 +65,8 @@ pub fn plan_first_week(tab: BrowserTab) {
   pave(tab, "Pudding Lane (cobbles)")
   pave(tab, "Herring Quay (cobbles)")
   tab.click("Weddings")
-  tab.click("Kit & Dara")
+  tab.click(wedding_of("Kit & Dara"))
   tab.click("Book 3 tiers")
-  tab.click("Olive & Elio")
+  tab.click(wedding_of("Olive & Elio"))
   tab.click("Book 6 tiers")
 }

@@ -1,12 +1,12 @@
 import test_tabs { css }
-import ../helpers { ground, open_game, pave, purse }
+import ../helpers { ground, height_of, open_game, pave, purse, wedding_of }
 
 with test_tabs
 
 test "paving costs what the estimate says, and changes the map and the fees" {
   tab = open_game()
-  tab.click("Kit & Dara")
-  tab.click("3 tiers")
+  tab.click(wedding_of("Kit & Dara"))
+  tab.click(height_of(3))
   tab.click("Pudding Lane")
 
   // Flagstones and brick lead on from the Market to the five other venues in Old Town.
@@ -44,7 +44,7 @@ test "paving that's too dear says how much is missing" {
 
 test "a booked cake can grow after paving" {
   tab = open_game()
-  tab.click("Olive & Elio")
+  tab.click(wedding_of("Olive & Elio"))
   tab.click("Book 2 tiers")
   pave(tab, "Herring Quay (cobbles)")
   expect tab.is_visible("Booked 2, could be 6")

@@ -1,6 +1,6 @@
 import test_tabs { css }
 import ../drawing/geometry { balloon_position, position }
-import ../helpers { click_map, color, middle_of, open_game, point_on_map }
+import ../helpers { click_map, color, height_of, middle_of, open_game, point_on_map, wedding_of }
 
 with test_tabs
 
@@ -16,12 +16,12 @@ test "a balloon opens its wedding, and turns green when that's booked" {
 
 test "the route that's drawn follows the height of the cake" {
   tab = open_game()
-  tab.click("Ines & Rosa")
+  tab.click(wedding_of("Ines & Rosa"))
   expect color(tab, "#marks", middle_of("Bell Street")) == "#f4b942"
   expect color(tab, "#marks", middle_of("Butter Lane")) == "clear"
 
   // Three tiers would go round by Bruno’s, since Herring Quay and Tar Alley cost only £380.
-  tab.click("3 tiers")
+  tab.click(height_of(3))
   expect color(tab, "#marks", middle_of("Bell Street")) == "clear"
   expect color(tab, "#marks", middle_of("Butter Lane")) == "#ffffff"
   expect color(tab, "#marks", middle_of("Tar Alley").plus(0.0, 11.0)) == "#d61f2c"

@@ -1,5 +1,5 @@
 import test_tabs { BrowserTab, css }
-import ../helpers { ground, open_game, pave, purse }
+import ../helpers { ground, height_of, open_game, pave, purse, wedding_of }
 import ../rules/history { Move }
 import ../rules/town { Address, Shop }
 
@@ -35,7 +35,7 @@ test "each wedding is listed with the fee for the tallest cake that can get ther
 
 test "an open wedding shows its fees, its route and its earnings" {
   tab = open_game()
-  tab.click("Bea & Jude")
+  tab.click(wedding_of("Bea & Jude"))
   expect tab.texts(css(".ladder small")) == ["£19", "£39", "£117"]
   expect tab.texts(css(".ladder .locked b")) == ["3"]
   expect tab.is_visible(
@@ -47,9 +47,9 @@ test "an open wedding shows its fees, its route and its earnings" {
 
 test "a cake over the limit can't be booked, and the page says what's in the way" {
   tab = open_game()
-  tab.click("Kit & Dara")
+  tab.click(wedding_of("Kit & Dara"))
   expect tab.is_visible("Book 2 tiers")
-  tab.click("3 tiers")
+  tab.click(height_of(3))
   expect tab.count(css(".details .primary")) == 0
   expect tab.has_text(css(".obstacles"), "£190 of paving")
     and tab.has_text(css(".obstacles"), "Pudding Lane")
@@ -58,15 +58,15 @@ test "a cake over the limit can't be booked, and the page says what's in the way
 test "a third wedding has to wait for a cancellation" {
   tab = open_game()
   for couple in ["Kit & Dara", "Olive & Elio"] {
-    tab.click(couple)
+    tab.click(wedding_of(couple))
     tab.double_click("Book 2 tiers")
   }
 
-  tab.click("Bea & Jude")
+  tab.click(wedding_of("Bea & Jude"))
   expect tab.has_text(css(".obstacles"), "Your oven is full") and not tab.is_visible("Book 2 tiers")
-  tab.click("Kit & Dara")
+  tab.click(wedding_of("Kit & Dara"))
   tab.click("Cancel the booking")
-  tab.click("Bea & Jude")
+  tab.click(wedding_of("Bea & Jude"))
   tab.click("Book 2 tiers")
   expect tab.texts(css(".booked .who b")) == ["Olive & Elio", "Bea & Jude"]
 }
@@ -80,7 +80,7 @@ test "an agreed fee stands when paving lets a rival match the cake" {
   // Herring Quay opens the Fish Hall to the player, and then Tar Alley opens it to Bruno.
   tab = open_game(moves: [:pave(2), :book(:fish_hall, 4), :pave(7)])
   expect tab.texts(css(".booked .best b")) == ["£200"]
-  tab.click("Olive & Elio")
+  tab.click(wedding_of("Olive & Elio"))
   expect tab.texts(css(".ladder small"))[3] == "£200"
   tab.click("Cancel the booking")
   expect tab.texts(css(".ladder small"))[3] == "£150"
@@ -88,9 +88,9 @@ test "an agreed fee stands when paving lets a rival match the cake" {
 
 test "a locked cake shows the halved fee that it books at once its street is paved" {
   tab = open_game(moves: to_second_week)
-  tab.click("Basil & Felix")
+  tab.click(wedding_of("Basil & Felix"))
   expect fees(tab) == ["£15", "£30", "£90", "£100", "£240"]
-  tab.click("4 tiers")
+  tab.click(height_of(4))
   expect advised_streets(tab) == ["Beacon Road"]
   expect tab.has_text(css(".obstacles"), "£180 of paving") and purse(tab) == "£794"
   expect competition(tab)
@@ -105,8 +105,8 @@ test "a locked cake shows the halved fee that it books at once its street is pav
 
 test "a locked cake loses a quarter if its paving would let a rival match it" {
   tab = open_game(moves: to_second_week)
-  tab.click("Bea & Kit")
-  tab.click("4 tiers")
+  tab.click(wedding_of("Bea & Kit"))
+  tab.click(height_of(4))
   expect fees(tab)[3] == "£165" and advised_streets(tab) == ["Bell Street"]
   expect competition(tab).ends_with(
     "After the paving below, Odile could match this cake, so the fee would be a quarter less."
@@ -120,9 +120,9 @@ test "a locked cake loses a quarter if its paving would let a rival match it" {
 
 test "each locked height goes by its own streets, whichever is picked" {
   tab = open_game(moves: to_second_week)
-  tab.click("Mabel & Tess")
+  tab.click(wedding_of("Mabel & Tess"))
   for tiers in 1..=6 {
-    tab.click(tier_count(tiers))
+    tab.click(height_of(tiers))
     expect fees(tab) == ["£19", "£39", "£117", "£130", "£416", "£676"]
     if tiers == 4 {
       expect advised_streets(tab) == ["Almond Street", "Petal Street"]
@@ -142,16 +142,16 @@ test "looking at locked heights paves nothing and costs nothing" {
   on_the_way: List<Address> = [:fish_hall, :ropeyard, :villa_rosa]
   (shades, saved) = (shading(tab, on_the_way), tab.stored(:local, "season"))
 
-  tab.click("Ines & Rosa")
-  tab.click("4 tiers")
+  tab.click(wedding_of("Ines & Rosa"))
+  tab.click(height_of(4))
   expect fees(tab)[3] == "£195"
   expect advised_streets(tab) == ["Herring Quay", "Tar Alley", "Barrel Run"]
   expect competition(tab).ends_with(
     "After the paving below, Bruno could match this cake, so the fee would be a quarter less."
   )
 
-  tab.click("Olive & Elio")
-  tab.click("6 tiers")
+  tab.click(wedding_of("Olive & Elio"))
+  tab.click(height_of(6))
   expect fees(tab)[5] == "£520"
   expect purse(tab) == "£350" and tab.stored(:local, "season") == saved
   expect shading(tab, on_the_way) == shades
@@ -159,22 +159,22 @@ test "looking at locked heights paves nothing and costs nothing" {
 
 test "a booked cake keeps its fee while the paving for a taller one lets a rival in" {
   tab = open_game(moves: to_second_week)
-  tab.click("Basil & Felix")
+  tab.click(wedding_of("Basil & Felix"))
   tab.click("Book 3 tiers")
   expect fees(tab)[2..4] == ["£90", "£100"]
   pave(tab, "Beacon Road (brick)")
   expect fees(tab)[2..4] == ["£90", "£100"]
-  tab.click("3 tiers")
+  tab.click(height_of(3))
   expect competition(tab) == "This fee is agreed, whatever the rivals do."
-  tab.click("4 tiers")
+  tab.click(height_of(4))
   tab.click("Change to 4 tiers")
   expect tab.texts(css(".booked .best b")) == ["£100"]
 }
 
 test "a cake that needs a better cart shows the most it could earn, and nothing about rivals" {
   tab = open_game(moves: List.filled(3, :end_week))
-  tab.click("Sami & Rosa")
-  tab.click("7 tiers")
+  tab.click(wedding_of("Sami & Rosa"))
+  tab.click(height_of(7))
   expect fees(tab)[6] == "£1,300"
   expect tab.has_text(css(".obstacles"), "Your cart needs springs or a steadier driver.")
   expect competition(tab)
@@ -185,8 +185,8 @@ test "a cake that needs a better cart shows the most it could earn, and nothing 
 
 test "the most that a cake could earn is said to leave out the tip, which can take it higher" {
   tab = open_game(moves: to_second_week + List.filled(5, Move.end_week))
-  tab.click("Felix & Milo")
-  tab.click("7 tiers")
+  tab.click(wedding_of("Felix & Milo"))
+  tab.click(height_of(7))
   said = competition(tab)
   for step in ["Cart", "Hire for £600", "Weddings", "Book 7 tiers", "Deliver!", "Skip ahead"] {
     tab.click(step)
@@ -212,7 +212,7 @@ test "no cake earns more than was said to be the most, once the cart and the str
   (week, couple) =
     each((7, "Felix & Milo"), (10, "Juno & Theo"), (11, "Greta & Lena"), (12, "Basil & Ivo"))
   tab = open_game(moves: to_second_week + List.filled(week - 2, Move.end_week))
-  for step in [couple, "7 tiers"] { tab.click(step) }
+  for step in [wedding_of(couple), height_of(7)] { tab.click(step) }
   said = competition(tab)
   for step in ["Cart", "Hire for £600", "Weddings"] { tab.click(step) }
   for street in advised_streets(tab) {
@@ -227,7 +227,7 @@ test "no cake earns more than was said to be the most, once the cart and the str
 
 test "the cheapest cure is said to leave out the rivals' shares, which can make another cheaper" {
   tab = open_game(seed: 24)
-  for step in ["Felix & Noor", "3 tiers"] { tab.click(step) }
+  for step in [wedding_of("Felix & Noor"), height_of(3)] { tab.click(step) }
   said = tab.texts(css(".obstacles p"))
   expect advised_streets(tab) == ["Pudding Lane", "The Rattle"]
 
@@ -245,11 +245,11 @@ test "the cheapest cure is said to leave out the rivals' shares, which can make 
 test "every locked height's cure is priced at its streets' whole bills, and says so" {
   set_time_limit(2m)
   tab = open_game()
-  tab.click(each("Kit & Dara", "Nell & Fern", "Bea & Jude", "Ines & Rosa"))
+  tab.click(wedding_of(each("Kit & Dara", "Nell & Fern", "Bea & Jude", "Ines & Rosa")))
   locked = tab.texts(css(".ladder .locked b"))
   expect locked != []
   for tiers in locked {
-    tab.click("{tiers} tiers")
+    tab.click(height_of(tiers.to_int() else panic("a height is a number")))
     (said, streets) = (tab.texts(css(".obstacles p"))[0], advised_streets(tab))
     var bills = 0
     for street in streets {
