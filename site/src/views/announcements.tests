@@ -1,6 +1,8 @@
 // What a screen reader says of the buttons.
+import random
 import test_tabs { BrowserTab, css }
 import ../helpers { open_game, pave, wedding_of }
+import ../rules/history { Move }
 
 with test_tabs
 
@@ -42,4 +44,68 @@ test "a wedding that's out of reach announces that, and no fee" {
   tab = open_game(moves: List.filled(11, :end_week))
   expect tab.name_of(wedding_of("The Countess"))
     == "The Countess & Lord Fig, Castle, wants 7 tiers, Out of reach"
+}
+
+// Marks such as "·" and "×" aren't words.
+fn words_in(text: Str) -> List<Text> {
+  parts = text.lower_ascii().replace(",", "").words().list().map(part => Text(part))
+  parts.filter(part => part.bytes.any(byte => byte is 'a'..='z' | '0'..='9'))
+}
+
+fn figures_in(text: Str) -> List<Text> {
+  words_in(text).filter(word => word.bytes.any(byte => byte.is_digit()))
+}
+
+// A name may add words, but no figures, and it has to begin as its button does.
+fn expect_all_announced(tab: BrowserTab) {
+  locked = tab.texts(css("button.locked"))
+
+  // These are taken apart because the map and the table both have a button for each shop.
+  for buttons in [".desk button", "button:not(.desk *)"] {
+    for shown in tab.texts(css(buttons)).filter(text => words_in(text) != []) {
+      name = tab.name_of(css(buttons, text: shown))
+      expect words_in(shown).filter(word => not words_in(name).has(word)) == []
+      expect words_in(name)[0] == words_in(shown)[0] and figures_in(name) == figures_in(shown)
+      expect words_in(name).has("locked") == locked.has(shown)
+    }
+  }
+}
+
+test "every button announces what it shows, on every screen of the last week" {
+  set_time_limit(3m)
+  first_week: List<Move> = [:pave(9), :pave(2), :book(:opera, 3), :book(:fish_hall, 6)]
+  tab = open_game(moves: first_week + List.filled(11, Move.end_week))
+  for step in [
+    wedding_of("The Countess"),
+    wedding_of("Basil & Ivo"),
+    css(".details .primary"),
+    "Cart",
+    "Hire for £600",
+    "Weddings",
+    "Paving",
+    css(".suggestions li:first-child button"),
+    "Rivals",
+    "How to play",
+    "To the ovens!",
+    "New game",
+    "Cancel",
+    "Deliver!",
+    "Skip ahead",
+    "See the results",
+  ] {
+    tab.click(step)
+    expect_all_announced(tab)
+  }
+}
+
+test "every button announces what it shows, whatever is pressed on the desk" {
+  set_time_limit(3m)
+  seed = each(1..=3)
+  var rng = random.new(seed)
+  tab = open_game(seed: seed)
+  for _ in 0..20 {
+    choices = tab.texts(css(".scroller button:enabled, .desk [role=tab]:nth-child(-n + 2)"))
+    tab.click(css(".desk button", text: choices[rng.below(choices.size)]))
+    expect_all_announced(tab)
+  }
 }
