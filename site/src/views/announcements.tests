@@ -1,10 +1,13 @@
 // What a screen reader says of the buttons.
 import random
-import test_tabs { BrowserTab, css }
+import test_tabs { BrowserTab, css, open_tab }
 import ../helpers { open_game, pave, wedding_of }
 import ../rules/history { Move }
 
 with test_tabs
+
+// These earn enough to hire Marta.
+const first_week: List<Move> = [:pave(9), :pave(2), :book(:opera, 3), :book(:fish_hall, 6)]
 
 fn names(tab: BrowserTab, selector: Str) -> List<Text> {
   tab.texts(css(selector)).map(shown => tab.name_of(css(selector, text: shown)))
@@ -40,6 +43,17 @@ test "what's announced keeps up with a booking and with paving" {
   expect names(tab, ".ladder button")[2] == "3 tiers, £132"
 }
 
+test "what's announced keeps up with an upgrade, even while the list is open" {
+  tab = open_game(moves: first_week + [Move.end_week])
+  tab.click(wedding_of("Basil & Felix"))
+  expect names(tab, ".ladder button")[3] == "4 tiers, £100, locked"
+  other = open_tab("/")
+  for step in ["Cart", "Hire for £600"] { other.click(step) }
+  expect tab.name_of(wedding_of("Basil & Felix"))
+    == "Basil & Felix, Lighthouse, wants 5 tiers, £200 for 4 tiers"
+  expect names(tab, ".ladder button")[3] == "4 tiers, £200"
+}
+
 test "a wedding that's out of reach announces that, and no fee" {
   tab = open_game(moves: List.filled(11, :end_week))
   expect tab.name_of(wedding_of("The Countess"))
@@ -73,7 +87,6 @@ fn expect_all_announced(tab: BrowserTab) {
 
 test "every button announces what it shows, on every screen of the last week" {
   set_time_limit(3m)
-  first_week: List<Move> = [:pave(9), :pave(2), :book(:opera, 3), :book(:fish_hall, 6)]
   tab = open_game(moves: first_week + List.filled(11, Move.end_week))
   for step in [
     wedding_of("The Countess"),

@@ -42,7 +42,7 @@ view Suggestions() {
     for (id, gained) in @best key id {
       name = play.game.streets[id].name
       <li>
-        <button aria-label="Look at {name}" on.click={selection.choose_street(id)}>
+        <button aria-label="{name}, {gain_words(gained)}" on.click={selection.choose_street(id)}>
           <b>{name}</b>
           <small>{gain_words(gained)}</small>
         </button>

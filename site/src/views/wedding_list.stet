@@ -5,6 +5,7 @@ import ../rules/advice { Roadworks }
 import ../rules/carts { Tiers }
 import ../rules/deliveries { Delivery }
 import ../rules/forecasts { Forecast, forecast }
+import ../rules/reach { Limit }
 import ../rules/weddings { Wedding, grand_fee, last_week }
 import ../selection
 import ./words { pounds, tier_count }
@@ -37,10 +38,12 @@ pub view WeddingList() {
 
 view Heading(wedding: Wedding, is_open: Bool) {
   live offer = play.survey.offer(:you, wedding)
+  live terms = terms_for(wedding, @offer)
+  live request = "{wedding.venue.label}, wants {tier_count(wedding.wish)}"
 
   <button
     class="plain heading"
-    aria-label={wedding.couple}
+    aria-label="{wedding.couple}, {@request}, {@terms.spoken()}"
     aria-expanded={is_open}
     on.click={
       if is_open { selection.close_wedding() } else { selection.open_wedding(wedding.venue) }
@@ -59,21 +62,26 @@ view Heading(wedding: Wedding, is_open: Bool) {
       <small>"{wedding.venue.label} · wants {wedding.wish}"</small>
     </span>
     <span class="best">
-      if wedding.booking is some(booking) {
-        <b>{pounds(booking.fee)}</b>
-        <small>
-          "Booked {booking.tiers}"
-          if @offer > booking.tiers { ", could be {@offer}" }
-        </small>
-      } else if Tiers.of(@offer) is some(tiers) {
-        <b>{pounds(play.survey.fee(wedding, tiers))}</b>
-        <small>"for {tier_count(tiers)}"</small>
-      } else {
-        <small>"Out of reach"</small>
-      }
+      if @terms.fee is some(fee) { <b>{pounds(fee)}</b> }
+      <small>{@terms.note}</small>
     </span>
   </button>
 }
+
+// A wedding's button shows these, and its label says them too.
+data Terms { fee: Int?, note: Text }
+
+fn terms_for(wedding: Wedding, offer: Limit) -> Terms {
+  if wedding.booking is some(booking) {
+    taller = if offer > booking.tiers { ", could be {offer}" } else { "" }
+    return Terms { fee: booking.fee, note: "Booked {booking.tiers}{taller}" }
+  }
+
+  tiers = Tiers.of(offer) else return Terms { fee: none, note: "Out of reach" }
+  Terms { fee: play.survey.fee(wedding, tiers), note: "for {tier_count(tiers)}" }
+}
+
+fn Terms.spoken(self) -> Text { @fee.map(fee => "{pounds(fee)} {@note}") else @note }
 
 view Details(wedding: Wedding) {
   <div id="details" class="details" on.mount={Window.scroll_into_view("details")}>
@@ -99,17 +107,19 @@ view Ladder(wedding: Wedding) {
   <div class="ladder" role="group" aria-label="Height of the cake">
     for tiers in 1..=wedding.wish {
       if wedding.offer(tiers) == 0 { continue }
+      is_locked = tiers > @limit
+      fee = pounds(forecast(play.game, wedding, tiers).fee)
       <button
-        class.locked={tiers > @limit}
-        aria-label={tier_count(tiers)}
+        class.locked={is_locked}
+        aria-label={"{tier_count(tiers)}, {fee}" + if is_locked { ", locked" } else { "" }}
         aria-pressed={tiers == selection.tiers}
         on.click={selection.consider(tiers)}
       >
         <b>
           "{tiers}"
-          if tiers > @limit { <Icon name={icons.lock}/> }
+          if is_locked { <Icon name={icons.lock}/> }
         </b>
-        <small>{pounds(forecast(play.game, wedding, tiers).fee)}</small>
+        <small>{fee}</small>
       </button>
     }
   </div>
