@@ -1,8 +1,32 @@
 import json
-import test_tabs { css, open_blank_tab, open_tab }
+import test_tabs { BrowserTab, css, open_blank_tab, open_tab }
 import ./helpers { open_game, pave, plan_first_week, purse }
 
 with test_tabs
+
+fn open_with(save: Str?) -> BrowserTab {
+  tab = open_blank_tab()
+  tab.store(:local, "season", save)
+  tab.visit("/")
+  tab
+}
+
+// The week and the money, the weddings, and every street's surface.
+fn season_in(tab: BrowserTab) -> List<Text> {
+  tab.click("Paving")
+  streets = tab.texts(css("#street option:not(:first-child)"))
+  tab.click("Weddings")
+  tab.texts(css(".figures dd, .heading")) + streets
+}
+
+test "a first visit's town is kept before any move, for a reload and for a second tab" {
+  tab = open_with(if each(false, true) { "crumbs" } else { none })
+  shown = season_in(tab)
+  expect shown[..3] == ["1 of 12", "£0", "£350"] and shown.size == 3 + 6 + 50
+  tab.reload()
+  expect season_in(tab) == shown
+  expect season_in(open_tab("/")) == shown and season_in(tab) == shown
+}
 
 test "a first visit's town and moves survive a reload" {
   tab = open_tab("/")
