@@ -22,6 +22,9 @@ pub live survey = @game.survey()
 pub live runs = schedule(@saturday?.report.deliveries else [])
 pub live are_carts_out = @minute < last_minute(@runs)
 
+// The season that's being played is always one that the browser was asked to save.
+tested claim @saved.found == @history
+
 fn new_town() -> History { History { seed: Random.below(1_000_000) } }
 
 fn follow_other_tab() { resume(@saved.value) }

@@ -19,6 +19,11 @@ fn season_in(tab: BrowserTab) -> List<Text> {
   tab.texts(css(".figures dd, .heading")) + streets
 }
 
+fn book_first_wedding(tab: BrowserTab) {
+  tab.click(css(".weddings li:first-child .heading"))
+  tab.click(css(".details .primary"))
+}
+
 test "a first visit's town is kept before any move, for a reload and for a second tab" {
   tab = open_with(if each(false, true) { "crumbs" } else { none })
   shown = season_in(tab)
@@ -26,6 +31,44 @@ test "a first visit's town is kept before any move, for a reload and for a secon
   tab.reload()
   expect season_in(tab) == shown
   expect season_in(open_tab("/")) == shown and season_in(tab) == shown
+}
+
+type Start = nothing | damaged | saved
+type Sequel = nothing | move | new_game | second_tab | save_erased
+
+test "a reload shows the season that was last shown, however that came about" {
+  set_time_limit(5m)
+  tab = match each(Start.all) {
+    :nothing => open_with(none)
+    :damaged => open_with(`{"seed":2,"moves":["bake"]}`)
+    :saved => open_game(moves: [:pave(9), :end_week])
+  }
+
+  match each(Sequel.all) {
+    :nothing => {}
+    :move => book_first_wedding(tab)
+    :new_game => for step in ["New game", "Start over"] { tab.click(step) }
+    :second_tab => _ = open_tab("/")
+    :save_erased => tab.store(:local, "season", none)
+  }
+
+  shown = season_in(tab)
+  tab.reload()
+  expect season_in(tab) == shown
+}
+
+test "opening the game leaves any save that can be read just as it was" {
+  set_time_limit(2m)
+  save = each(
+    json.encode(History { seed: 2 }),
+    json.encode(History { seed: 2, moves: [:pave(9), :pave(99), :end_week] }),
+    json.encode(History { seed: 3, moves: List.filled(12, :end_week) }),
+    `{ "seed": 2, "from_a_later_version": true }`,
+  )
+  tab = open_with(save)
+  tab.reload()
+  _ = open_tab("/")
+  expect tab.stored(:local, "season") == save and tab.stored_keys(:local) == ["season"]
 }
 
 test "a first visit's town and moves survive a reload" {
