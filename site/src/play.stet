@@ -1,4 +1,4 @@
-// The game that's being played, which is saved after every move.
+// The game that's being played, which is saved as soon as it's shown and after every move.
 import storage
 import ./rules/game { Game, Report }
 import ./rules/history { History, Move, make_move }
@@ -12,6 +12,11 @@ pub data Saturday { town: Game, report: Report }
 var first_town = new_town()
 live saved = storage.slot("season", @first_town, on.outside_change: follow_other_tab())
 
+// A slot whose save has failed stops following the other tabs, and warns of lost changes. Neither
+// should happen before the player has done anything, so the first town is saved through this one.
+// Its default is no town's, since a slot won't save its own default over damaged text.
+live first_save = storage.slot("season", History { seed: -1 }, shows_notice: false)
+
 var history = @saved.value
 var latest = @history.replay()
 pub var saturday: Saturday? = none
@@ -23,9 +28,16 @@ pub live runs = schedule(@saturday?.report.deliveries else [])
 pub live are_carts_out = @minute < last_minute(@runs)
 
 // The season that's being played is always one that the browser was asked to save.
-tested claim @saved.found == @history
+tested claim @saved.found == @history or @first_save.found == @history
 
 fn new_town() -> History { History { seed: Random.below(1_000_000) } }
+
+// This runs again if the save is erased while the page is open.
+task keep_first_town {
+  run while @saved.found is none
+
+  @first_save.set(@first_town)
+}
 
 fn follow_other_tab() { resume(@saved.value) }
 

@@ -1,5 +1,5 @@
 import json
-import test_tabs { BrowserTab, css, open_blank_tab, open_tab }
+import test_tabs { BrowserTab, css, open_blank_tab, open_tab, role }
 import ./helpers { open_game, pave, plan_first_week, purse }
 
 with test_tabs
@@ -120,10 +120,41 @@ test "two tabs share one game, and can't spend the same money" {
 }
 
 test "a damaged save gives a new game" {
-  tab = open_blank_tab()
-  tab.store(:local, "season", "crumbs")
-  tab.visit("/")
+  tab = open_with("crumbs")
   expect tab.texts(css(".figures dd")) == ["1 of 12", "£0", "£350"]
+  expect tab.stored(:local, "season.unread") == "crumbs"
+}
+
+fn open_with_storage_full() -> BrowserTab {
+  tab = open_blank_tab()
+  tab.set_storage_full(true)
+  tab.visit("/")
+  tab
+}
+
+test "a first visit can be played when nothing can be saved, and is warned once it's made a move" {
+  tab = open_with_storage_full()
+  expect tab.texts(css(".figures dd")) == ["1 of 12", "£0", "£350"]
+  expect tab.texts(role(:alert)) == []
+  book_first_wedding(tab)
+  expect tab.is_visible("1 of 2 cakes booked") and tab.stored(:local, "season") is none
+  expect tab.has_text(role(:alert), "couldn't be saved")
+}
+
+test "a tab whose first town couldn't be saved takes up a season that another tab saves" {
+  first = open_with_storage_full()
+  first.set_storage_full(false)
+  second = open_tab("/")
+  book_first_wedding(second)
+  expect season_in(first) == season_in(second) and first.is_visible("1 of 2 cakes booked")
+}
+
+test "tabs that are open when the save is erased agree on one new town" {
+  (first, second) = (open_with(none), open_tab("/"))
+  book_first_wedding(first)
+  first.store(:local, "season", none)
+  shown = season_in(first)
+  expect season_in(second) == shown and season_in(open_tab("/")) == shown
 }
 
 test "the game goes on when it can't be saved, and the next save catches up" {
