@@ -1,6 +1,7 @@
-import test_tabs { css }
-import ../helpers { open_game }
+import test_tabs { BrowserTab, css }
+import ../helpers { height_of, open_game, pave }
 import ../rules/history { Move }
+import ../rules/streets { lay_streets }
 
 with test_tabs
 
@@ -35,4 +36,90 @@ test "the results name the winner, and a rival's cake for the Countess wins the 
   expect tab.texts(css(".day")) == ["Odile takes the cake"] and tab.count(css(".won")) == 0
   expect tab.texts(css(".standings p")) == ["Odile £15,212", "Bruno £8,578", "You £0"]
   expect tab.has_text(css(".summary"), "You delivered 0 cakes,")
+}
+
+fn paving(name: Str) -> Move {
+  :pave(
+    lay_streets(2).find_where(street => street.name == name) else panic("there's no such street")
+  )
+}
+
+// Each row is a week in town 2, which ends with its deliveries.
+const winning_weeks: List<List<Move>> = [
+  [paving("Herring Quay"), :book(:fish_hall, 6), paving("Pudding Lane"), :book(:opera, 3)],
+  [:buy(:driver), paving("Beacon Road"), :book(:lighthouse, 5), :book(:rose_garden, 4)],
+  [paving("Almond Street"), :book(:library, 5), paving("Petal Street"), :book(:rose_garden, 5)],
+  [
+    paving("Rope Walk"), paving("Barrel Run"), :book(:wine_press, 7), paving("Comet Hill"),
+    :book(:castle, 5),
+  ],
+  [:buy(:springs), :book(:villa_rosa, 6), :book(:tithe_barn, 5)],
+  [
+    paving("Sugar Quay"), paving("Anchor Row"), paving("Thorn Passage"), :book(:observatory, 7),
+    :book(:guildhall, 6),
+  ],
+  [:book(:fish_hall, 7), paving("Harvest Way"), :book(:tithe_barn, 6)],
+  [:buy(:driver), paving("Cliff Path"), :book(:bandstand, 7), :book(:guildhall, 7)],
+  [:book(:bandstand, 7), paving("Oar Lane"), :book(:boathouse, 7)],
+  [:book(:gatehouse, 7), paving("Bell Street"), :book(:belfry, 7)],
+  [:buy(:springs), :book(:wine_press, 7), :book(:dairy, 7)],
+  [:book(:castle, 7), :book(:rose_garden, 7)],
+]
+
+const winning_season: List<Move> = winning_weeks.flat_map(week => week + [Move.end_week])
+
+fn make_on_page(tab: BrowserTab, move: Move) {
+  steps: List<Text> = match move {
+    :book(venue, tiers) => [
+      "Weddings",
+      css(".heading", showing: "{venue.label} ·"),
+      height_of(tiers),
+      "Book {tiers} tiers",
+    ]
+    :pave(id) => {
+      street = lay_streets(2)[id]
+      pave(tab, "{street.name} ({street.surface.name})")
+      []
+    }
+    :buy(upgrade) => ["Cart", css(".sheet.{upgrade.name} button")]
+    :end_week => ["Deliver!", "Skip ahead", css(".desk footer .primary")]
+    :cancel(_) => panic("this season cancels nothing")
+  }
+
+  for step in steps { tab.click(step) }
+}
+
+test "a player who wins is told so, and is shown all three rosettes" {
+  set_time_limit(5m)
+  tab = open_game()
+  for move in winning_season { make_on_page(tab, move) }
+  expect tab.texts(css(".day")) == ["You’re the toast of the town!"]
+  expect tab.texts(css(".summary"))
+    == ["You delivered 24 cakes, and the town has 18 paved streets."]
+  expect tab.texts(css(".won span"))
+    == ["Deliver a seven-tier cake", "Bake for the Countess", "Take more than either rival"]
+  expect tab.texts(css(".rosettes small")) == ["Won", "Won", "Won"]
+  expect tab.texts(css(".standings p")) == ["You £18,604", "Odile £9,048", "Bruno £8,719"]
+}
+
+fn weddings(tab: BrowserTab) -> List<Text> { tab.texts(css(".heading")) }
+
+test "replaying the town is saved at once" {
+  first_weddings = weddings(open_game())
+  tab = open_game(moves: winning_season)
+  tab.click("Replay this town")
+  tab.reload()
+  expect tab.texts(css(".figures dd")) == ["1 of 12", "£0", "£350"]
+  expect weddings(tab) == first_weddings and tab.texts(css(".who b"))[0] == "Kit & Dara"
+}
+
+test "trying a new town gives other weddings, which a reload keeps" {
+  first_weddings = weddings(open_game())
+  tab = open_game(moves: winning_season)
+  tab.click("Try a new town")
+  expect tab.texts(css(".figures dd")) == ["1 of 12", "£0", "£350"]
+  drawn = weddings(tab)
+  expect drawn.size == 6 and not drawn.any(wedding => first_weddings.has(wedding))
+  tab.reload()
+  expect tab.texts(css(".figures dd")) == ["1 of 12", "£0", "£350"] and weddings(tab) == drawn
 }
