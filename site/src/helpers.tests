@@ -32,7 +32,8 @@ pub fn ground(tab: BrowserTab, address: Address) -> Text {
 
 pub fn purse(tab: BrowserTab) -> Text { tab.texts(css(".purse dd")).join("") }
 
-// A wedding's button and a height's are found by what they show, since their names have fees in them.
+// A wedding's button and a height's are found by what they show, since their names have fees in
+// them.
 pub fn wedding_of(couple: Str) -> Text { css(".heading", showing: couple) }
 
 pub fn height_of(tiers: Int) -> Text { css(".ladder b", text: "{tiers}") }
