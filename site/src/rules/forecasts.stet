@@ -1,11 +1,12 @@
 // The fee that's shown for each height of cake, within reach or not, and the reason given for it.
-import ./advice { Roadworks, advise }
+import ./advice { advise }
 import ./bakeries { Pounds }
 import ./carts { Tiers }
 import ./game { Game }
 import ./paving { is_as_smooth, paving_never_reduces_reach, with_all_paved }
 import ./quotes { Survey }
 import ./reach { Limit }
+import ./roadworks { Roadworks }
 import ./town { Shop }
 import ./weddings { Booking, Standing, Wedding, standing }
 

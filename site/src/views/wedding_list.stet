@@ -1,11 +1,11 @@
 // This week's weddings. The one that's open shows what each height of cake would earn.
 import icons { Icon }
 import ../play
-import ../rules/advice { Roadworks }
 import ../rules/carts { Tiers }
 import ../rules/deliveries { Delivery }
 import ../rules/forecasts { Forecast, forecast }
 import ../rules/reach { Limit }
+import ../rules/roadworks { Roadworks }
 import ../rules/weddings { Wedding, grand_fee, last_week }
 import ../selection
 import ./words { pounds, tier_count }
