@@ -44,8 +44,18 @@ li { margin: 0 }
   min-height: 3.9rem;
   border-bottom: 1px solid var(--rule);
 }
-.masthead h1 { font-size: 1.75rem; letter-spacing: 0; margin-right: auto }
+.masthead h1 { font-size: 1.75rem; letter-spacing: 0 }
 .masthead h1 i { color: var(--raspberry); font-weight: 400 }
+.kind {
+  margin-right: auto;
+  padding: 0.15rem 0.7rem;
+  border: 1px solid var(--rule);
+  border-radius: 1rem;
+  background: var(--cream);
+  font-size: 0.78rem;
+  font-weight: 700;
+}
+.kind.cutthroat { border-color: var(--ink); background: var(--ink); color: var(--cream) }
 .figures { display: flex; gap: 1.75rem }
 .figures dt {
   color: var(--soft-ink);
@@ -295,15 +305,21 @@ li { margin: 0 }
 .options button { border: 1px solid var(--rule); background: var(--cream) }
 dialog { background: var(--cream); color: var(--ink) }
 .help { width: 36rem }
-.help h2 { font: 700 1.7rem var(--font-heading) }
+.help h2, .new-game h2 { font: 700 1.7rem var(--font-heading) }
 .help dl { display: block; margin-bottom: 1rem }
 .help dt { margin-top: 0.7rem; color: var(--raspberry); font: 700 1.15rem var(--font-heading) }
+.new-game { width: 28rem }
+.new-game fieldset { display: grid; gap: 0.4rem; margin: 0.8rem 0; padding: 0; border: 0 }
+.new-game label { padding: 0.6rem 0.75rem; border: 1px solid var(--rule); border-radius: 12px }
+.new-game label:has(:checked) { border-color: var(--raspberry); background: white }
+.new-game label span { display: grid }
 
 /* On a narrow screen, the desk goes under the map and the whole page scrolls. */
 @media (max-width: 56rem) {
   .game { grid-template-columns: minmax(0, 1fr); padding: 0 0.6rem }
   .masthead { justify-content: space-between; gap: 0.25rem 0.5rem; padding: 0.4rem 0 }
-  .masthead h1 { width: 100%; font-size: 1.45rem }
+  .masthead h1 { min-width: 55%; font-size: 1.2rem }
+  .kind { margin: 0; padding: 0.1rem 0.45rem; font-size: 0.68rem }
   .figures { gap: 0.8rem }
   .figures dd { font-size: 1.1rem }
   .options button, .shops button { padding: 0.3rem 0.55rem; font-size: 0.78rem }

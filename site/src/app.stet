@@ -4,8 +4,9 @@ import ./play
 import ./rules/weddings { last_week }
 import ./views/desk { Desk }
 import ./views/help { Help }
+import ./views/new_game { NewGame }
 import ./views/town_map { TownMap }
-import ./views/words { pounds }
+import ./views/words { pounds, season_name }
 
 view Page() {
   <main class="game light">
@@ -19,9 +20,11 @@ view Page() {
 
 view Masthead() {
   var is_helping = false
+  var is_starting_over = false
 
   <header class="masthead">
     <h1>"Cakes " <i>"over"</i> " Cobblestones"</h1>
+    <p class="kind {play.game.kind.name}">{season_name(play.game.kind)}</p>
     <dl class="figures">
       <div><dt>"Week"</dt><dd>"{play.game.week} of {last_week}"</dd></div>
       <div><dt>"Takings"</dt><dd>{pounds(play.game.you.takings)}</dd></div>
@@ -29,22 +32,9 @@ view Masthead() {
     </dl>
     <div class="options">
       <button on.click={@is_helping = true}>"How to play"</button>
-      <button on.click={start_new_game()}>"New game"</button>
+      <button on.click={@is_starting_over = true}>"New game"</button>
     </div>
     if @is_helping { <Help on.close={@is_helping = false}/> }
+    if @is_starting_over { <NewGame on.close={@is_starting_over = false}/> }
   </header>
-}
-
-action start_new_game() {
-  skip if running
-
-  detail = "This season will be lost, and the streets will be laid afresh."
-  if await dialog.confirm(
-    "Start a new game?",
-    detail: detail,
-    accept: "Start over",
-    is_destructive: true,
-  ) {
-    play.start_again(false)
-  }
 }

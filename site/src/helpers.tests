@@ -2,13 +2,14 @@
 import json
 import test_tabs { BrowserTab, css, open_blank_tab }
 import ./drawing/geometry { Point, curve_of, map_width, position }
+import ./rules/game { Kind }
 import ./rules/history { History, Move }
 import ./rules/streets { lay_streets }
 import ./rules/town { Address }
 
-pub fn open_game(moves: List<Move> = [], seed: Int = 2) -> BrowserTab {
+pub fn open_game(moves: List<Move> = [], seed: Int = 2, kind: Kind = :friendly) -> BrowserTab {
   tab = open_blank_tab()
-  tab.store(:local, "season", json.encode(History { seed, moves }))
+  tab.store(:local, "season", json.encode(History { seed, kind, moves }))
   tab.visit("/")
   tab
 }

@@ -1,6 +1,6 @@
 // The game that's being played, which is saved as soon as it's shown and after every move.
 import storage
-import ./rules/game { Game, Report }
+import ./rules/game { Game, Kind, Report }
 import ./rules/history { History, Move, make_move }
 import ./rules/timetable { last_minute, schedule }
 
@@ -9,7 +9,7 @@ const minutes_a_second = 3.0
 // A week is settled the moment that it ends. Its wedding day is then shown in the town as it was.
 pub data Saturday { town: Game, report: Report }
 
-var first_town = new_town()
+var first_town = new_town(:friendly)
 live saved = storage.slot("season", @first_town, on.outside_change: follow_other_tab())
 
 // A slot whose save has failed stops following the other tabs, and warns of lost changes. Neither
@@ -30,7 +30,7 @@ pub live are_carts_out = @minute < last_minute(@runs)
 // The season that's being played is always one that the browser was asked to save.
 tested claim @saved.found == @history or @first_save.found == @history
 
-fn new_town() -> History { History { seed: Random.below(1_000_000) } }
+fn new_town(kind: Kind) -> History { History { seed: Random.below(1_000_000), kind } }
 
 // This runs again if the save is erased while the page is open.
 task keep_first_town {
@@ -47,8 +47,8 @@ fn resume(from: History) {
   @saturday = none
 }
 
-pub fn start_again(in_same_town: Bool) {
-  resume(if in_same_town { History { seed: @history.seed } } else { new_town() })
+pub fn start_again(kind: Kind, in_same_town: Bool = false) {
+  resume(if in_same_town { History { seed: @history.seed, kind } } else { new_town(kind) })
   @saved.set(@history)
 }
 

@@ -16,8 +16,12 @@ import ./weddings { Wedding, Week, announce, have_own_venues, last_week, would_t
 
 const starting_purse = 350
 
+// In a cutthroat season, the rivals sign weddings before the player can book any.
+pub type Kind = friendly | cutthroat
+
 pub type Game {
   pub readonly seed: Int,
+  pub readonly kind: Kind = :friendly,
   pub readonly week: Week = 1,
   pub readonly is_over: Bool = false,
   pub readonly streets: List<Street>,
@@ -58,8 +62,8 @@ pub spec fn can_honor(weddings: [Wedding], streets: [Street], bakery: Bakery) ->
   }
 }
 
-pub fn Game.new(seed: Int) -> Game {
-  Game { seed, streets: lay_streets(seed), weddings: announce(seed, 1) }
+pub fn Game.new(seed: Int, kind: Kind = :friendly) -> Game {
+  Game { seed, kind, streets: lay_streets(seed), weddings: announce(seed, 1) }
 }
 
 pub fn Game.bakery(self, shop: Shop) -> Bakery {
@@ -341,6 +345,7 @@ pub spec fn investment_of(shop: Shop, report: Report) -> Investment? {
 // The season ends after its twelfth week, and no booking is carried over to be paid for again.
 pub spec fn is_a_week_later(after: Game, before: Game) -> Bool {
   after.seed == before.seed
+    and after.kind == before.kind
     and after.week == min(before.week + 1, 12)
     and after.is_over == (before.is_over or before.week == 12)
     and every wedding in after.weddings { wedding.booking is none }

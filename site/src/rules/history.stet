@@ -1,10 +1,10 @@
-// A game is saved as its seed and its moves. Playing those again goes through the same rules, so no
-// saved text, however it was edited, can give a game that breaks them.
+// A game is saved as its seed, its kind and its moves. Playing those again goes through the same
+// rules, so no saved text, however it was edited, can give a game that breaks them.
 import json { Json }
 import ./bakeries { can_afford }
 import ./carts { Tiers, Upgrade }
 import ./game {
-  Game, Report, are_the_weeks_cakes, can_book, can_cancel, can_pave, is_a_week_later,
+  Game, Kind, Report, are_the_weeks_cakes, can_book, can_cancel, can_pave, is_a_week_later,
   is_booked_as_quoted, is_canceled, is_paved_as_billed, is_settled_as_reported, is_upgraded,
   takes_nothing_away,
 }
@@ -12,7 +12,8 @@ import ./town { Address }
 
 pub type Move = book(Address, Tiers) | cancel(Address) | pave(Int) | buy(Upgrade) | end_week
 
-pub data History { seed: Int, moves: List<Move> = [] }
+// A save from before there were two kinds of season is of a friendly one.
+pub data History { seed: Int, kind: Kind = :friendly, moves: List<Move> = [] }
 pub History is Json
 
 // Returns false if the rules refuse the move.
@@ -59,7 +60,7 @@ pub spec fn follows_from(after: Game, before: Game, move: Move) -> Bool {
 }
 
 pub fn History.replay(self) -> Game {
-  var game = Game(@seed)
+  var game = Game(@seed, kind: @kind)
   for move in @moves { _ = make_move(edit game, move) }
   game
 }

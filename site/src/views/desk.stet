@@ -15,7 +15,7 @@ pub view Desk() {
     if play.saturday is some(saturday) {
       <WeddingDay report={saturday.report}/>
     } else if play.game.is_over {
-      <Results on.again={play.start_again(value)}/>
+      <Results on.again={play.start_again(play.game.kind, in_same_town: value)}/>
     } else {
       <Planner/>
     }
