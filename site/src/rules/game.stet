@@ -12,7 +12,7 @@ import ./reach { is_possible }
 import ./rivals { Investment, invest, is_accounted_for, streets_after }
 import ./streets { Street, lay_streets }
 import ./town { Address, Shop }
-import ./weddings { Wedding, Week, announce, have_own_venues, last_week, would_take }
+import ./weddings { Booking, Wedding, Week, announce, have_own_venues, last_week, would_take }
 
 const starting_purse = 350
 
@@ -43,6 +43,10 @@ pub type Game {
   }
   // Whatever happens after a cake is booked, there's still a way to get it there whole.
   claim can_honor(@weddings, @streets, @you)
+  // The same goes for a cake that a rival has signed for.
+  claim every wedding in @weddings { is_sound_contract(wedding, @streets, @bruno, @odile) }
+  claim every shop: Shop { contracts_of(shop, @weddings) <= 1 }
+  claim @kind == :cutthroat or every wedding in @weddings { wedding.contract is none }
   // This covers any kind of move that's added later, too.
   claim every method { takes_nothing_away(self, old self) }
 
@@ -60,6 +64,27 @@ pub spec fn can_honor(weddings: [Wedding], streets: [Street], bakery: Bakery) ->
       is_possible(streets, bakery.trip(booking.tiers, wedding.venue))
     }
   }
+}
+
+// If a rival has signed the wedding, the player hasn't booked it, the couple would take the cake,
+// and it can arrive.
+pub spec fn is_sound_contract(
+  wedding: Wedding,
+  streets: [Street],
+  bruno: Bakery,
+  odile: Bakery,
+) -> Bool {
+  if wedding.contract is some(contract) {
+    rival = if contract.rival == :bruno { bruno } else { odile }
+    contract.rival != :you
+      and wedding.booking is none
+      and would_take(wedding, contract.tiers)
+      and is_possible(streets, rival.trip(contract.tiers, wedding.venue))
+  }
+}
+
+pub spec fn contracts_of(shop: Shop, weddings: [Wedding]) -> Int {
+  weddings.count(wedding => wedding.contract?.rival == shop)
 }
 
 pub fn Game.new(seed: Int, kind: Kind = :friendly) -> Game {
@@ -112,7 +137,7 @@ pub fn Game.book(edit self, venue: Address, tiers: Tiers) -> Bool {
 
   at = @weddings.find_where(wedding => wedding.venue == venue) else return false
   booking = @survey().quote(@weddings[at], tiers) else return false
-  if not @has_room_for(@weddings[at]) { return false }
+  if @weddings[at].contract is not none or not @has_room_for(@weddings[at]) { return false }
   @weddings[at].booking = booking
   true
 }
@@ -120,6 +145,7 @@ pub fn Game.book(edit self, venue: Address, tiers: Tiers) -> Bool {
 pub spec fn can_book(game: Game, venue: Address, tiers: Tiers) -> Bool {
   any wedding in game.weddings {
     wedding.venue == venue
+      and wedding.contract is none
       and game.survey().quote(wedding, tiers) is not none
       and (wedding.booking is not none or game.cakes_booked() < 2)
   }
@@ -238,7 +264,10 @@ pub fn Game.deliveries(self) -> List<Delivery> {
   claim are_all_wanted(result, @weddings)
 
   survey = @survey()
-  richest_first = @weddings.sorted_by(wedding => -survey.worth_to_rivals(wedding))
+
+  // Signed weddings come before the rest, so that each has its place in its rival's oven.
+  richest_first =
+    @weddings.sorted_by(wedding => (wedding.contract is none, -survey.worth_to_rivals(wedding)))
   var deliveries = List<Delivery>()
   for at, wedding in richest_first {
     invariant every done in richest_first[..at] { is_kept(done, deliveries) }
@@ -251,6 +280,9 @@ pub fn Game.deliveries(self) -> List<Delivery> {
 
     if wedding.booking is some(booking) {
       deliveries.push(deliver(@streets, @you, wedding, booking))
+    } else if wedding.contract is some(contract) {
+      agreed = Booking { tiers: contract.tiers, fee: contract.fee }
+      deliveries.push(deliver(@streets, @bakery(contract.rival), wedding, agreed))
     } else if rival_delivery(@streets, @bruno, @odile, wedding, deliveries) is some(delivery) {
       deliveries.push(delivery)
     }
@@ -265,15 +297,26 @@ pub spec fn are_the_weeks_cakes(deliveries: [Delivery], game: Game) -> Bool {
     and every made in deliveries { is_well_driven(made, game.streets, game.bakery(made.shop)) }
 }
 
-// If the wedding is booked, the player delivers just the cake that was agreed, for the agreed fee.
+// If the wedding is booked or signed, that shop delivers just the cake that was agreed, for the
+// agreed fee.
 pub spec fn is_kept(wedding: Wedding, deliveries: [Delivery]) -> Bool {
-  if wedding.booking is some(booking) {
-    any made in deliveries {
-      made.shop == :you
-        and made.wedding == wedding
-        and made.tiers == booking.tiers
-        and made.fee == booking.fee
+  (if wedding.booking is some(booking) {
+    is_delivered(:you, wedding, booking.tiers, booking.fee, deliveries)
+  })
+    and if wedding.contract is some(contract) {
+      is_delivered(contract.rival, wedding, contract.tiers, contract.fee, deliveries)
     }
+}
+
+pub spec fn is_delivered(
+  shop: Shop,
+  wedding: Wedding,
+  tiers: Tiers,
+  fee: Pounds,
+  deliveries: [Delivery],
+) -> Bool {
+  any made in deliveries {
+    made.shop == shop and made.wedding == wedding and made.tiers == tiers and made.fee == fee
   }
 }
 

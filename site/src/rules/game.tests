@@ -1,5 +1,5 @@
 import ./carts { Surface }
-import ./weddings { Booking }
+import ./weddings { Contract }
 
 // Every street has the one surface, and each of three couples would like seven tiers.
 fn plain_game(surface: Surface, purse: Pounds = 1000) -> Game {
@@ -80,4 +80,26 @@ test "the rivals pass over the poorest weddings" {
   // Neither can bring more than two tiers to the Opera or the Fish Hall, which are listed first.
   taken = Game(2).deliveries().map(made => made.wedding.venue)
   expect taken == [:cloister, :bandstand, :dairy, :villa_rosa]
+}
+
+// Bruno has signed the Fish Hall, whose couple pay the least, for a cake that he could now better.
+fn signed_game() -> Game {
+  var game = Game { ..plain_game(:brick), kind: :cutthroat }
+  game.weddings[1].contract = Contract { rival: :bruno, tiers: 2, fee: 60 }
+  game
+}
+
+test "a signed wedding can't be booked or canceled, whatever the player improves" {
+  var game = signed_game()
+  expect game.pave(game.id_of("Herring Quay")) and game.buy(:driver)
+  expect not game.book(:fish_hall, each(1..=7)) and not game.cancel(:fish_hall)
+  expect game.book(:market, 4)
+}
+
+test "a signed cake goes as it was agreed, and is one of its rival's two" {
+  cakes =
+    signed_game().deliveries().map(made => (made.shop, made.wedding.venue, made.tiers, made.fee))
+
+  // The rivals match at the Dairy. Bruno's oven is then full, so Odile gets the Market's full fee.
+  expect cakes == [(:bruno, :fish_hall, 2, 60), (:bruno, :dairy, 3, 117), (:odile, :market, 3, 132)]
 }

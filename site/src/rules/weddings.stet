@@ -3,7 +3,7 @@ import random
 import ./bakeries { Pounds }
 import ./carts { Tiers, most_tiers }
 import ./reach { Limit }
-import ./town { Address, venues }
+import ./town { Address, Shop, venues }
 
 pub const last_week = 12
 const weddings_a_week = 6
@@ -13,6 +13,9 @@ pub type Week = Int where 1 <= it <= last_week
 // A booking is a contract, so its fee stays as it was agreed.
 pub data Booking { tiers: Tiers, fee: Pounds }
 
+// What a rival has signed for, in a cutthroat season.
+pub data Contract { rival: Shop, tiers: Tiers, fee: Pounds }
+
 // `wish` is the tallest cake that the couple will pay for.
 pub data Wedding {
   couple: Text,
@@ -20,6 +23,7 @@ pub data Wedding {
   wish: Tiers,
   is_grand: Bool = false,
   booking: Booking? = none,
+  contract: Contract? = none,
 }
 
 // The season ends with this wedding, where nothing under seven tiers will do.
@@ -77,7 +81,7 @@ pub spec fn have_own_venues(weddings: [Wedding]) -> Bool {
 
 // Couples want taller cakes as the season goes on.
 pub fn announce(seed: Int, week: Week) -> List<Wedding> {
-  claim every wedding in result { wedding.booking is none }
+  claim every wedding in result { wedding.booking is none and wedding.contract is none }
   claim have_own_venues(result)
 
   var rng = random.stream(seed, week)
