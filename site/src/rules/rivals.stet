@@ -5,7 +5,7 @@ import ./paving { extends_reach, gains, is_as_smooth, paving_price, with_paved }
 import ./streets { Street }
 
 // A rival keeps this much back, to share in the player's paving.
-const reserve = 100
+pub const reserve = 100
 
 // A rival paves a street alone only if that helps at this many venues.
 const least_gain = 4
