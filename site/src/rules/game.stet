@@ -5,14 +5,18 @@ import ./deliveries {
   Delivery, cakes_from, deliver, earnings_of, is_well_driven, pay_due, rival_delivery,
 }
 import ./paving {
-  extends_reach, is_as_smooth, paving_price, rival_share, stays_possible, with_paved,
+  extends_reach, is_as_smooth, paving_price, rival_share, stays_possible, with_all_paved,
+  with_paved,
 }
 import ./quotes { Survey }
 import ./reach { is_possible }
 import ./rivals { Investment, invest, is_accounted_for, streets_after }
+import ./signings { Signing, choose_signing, is_fair }
 import ./streets { Street, lay_streets }
 import ./town { Address, Shop }
-import ./weddings { Booking, Wedding, Week, announce, have_own_venues, last_week, would_take }
+import ./weddings {
+  Booking, Contract, Wedding, Week, announce, have_own_venues, last_week, would_take,
+}
 
 const starting_purse = 350
 
@@ -335,7 +339,11 @@ pub spec fn is_as_ordered(made: Delivery) -> Bool {
   }
 }
 
-pub data Report { deliveries: List<Delivery>, investments: List<(Shop, Investment)> = [] }
+pub data Report {
+  deliveries: List<Delivery>,
+  investments: List<(Shop, Investment)> = [],
+  signings: List<Signing> = [],
+}
 
 pub fn Game.end_week(edit self) -> Report {
   claim every wedding in old @weddings { is_kept(wedding, result.deliveries) }
@@ -345,8 +353,29 @@ pub fn Game.end_week(edit self) -> Report {
 
   claim are_all_wanted(result.deliveries, old @weddings)
   claim is_as_smooth(@streets, old @streets)
-  claim is_settled_as_reported(self, old self, result)
+  claim is_all_as_reported(self, old self, result)
   claim is_a_week_later(self, old self)
+
+  var report = @settle_week()
+  if @kind == :friendly or @is_over { return report }
+
+  // The rival who has taken less signs first.
+  (first, second) = if @odile.takings < @bruno.takings {
+    (Shop.odile, Shop.bruno)
+  } else {
+    (Shop.bruno, Shop.odile)
+  }
+
+  if @sign(first) is some(signing) { report.signings.push(signing) }
+  if @sign(second) is some(signing) { report.signings.push(signing) }
+  report
+}
+
+// Delivers the cakes, pays for them, lets the rivals invest, and announces next week's weddings.
+fn Game.settle_week(edit self) -> Report {
+  claim are_the_weeks_cakes(result.deliveries, old self) and result.signings == []
+  claim is_settled_as_reported(self, old self, result) and is_a_week_later(self, old self)
+  claim every wedding in @weddings { wedding.contract is none }
 
   var report = Report { deliveries: @deliveries() }
   @weddings = []
@@ -366,8 +395,68 @@ pub fn Game.end_week(edit self) -> Report {
   report
 }
 
-// The report tells all that happened to the money, the carts and the streets. Bruno invests first,
-// so Odile's paving has to gain her something that his didn't.
+fn Game.sign(edit self, rival: Shop) -> Signing? {
+  proved require rival != :you and @kind == :cutthroat and contracts_of(rival, @weddings) == 0
+  proved require every wedding in @weddings { wedding.booking is none }
+  claim is_signed_as_reported(self, old self, rival, result)
+
+  signing = try choose_signing(@streets, @bakery(rival), @you, @weddings)
+  theirs = signing.theirs
+  at = @weddings.find(theirs.wedding) else never
+  @weddings[at].contract = Contract { rival, tiers: theirs.tiers, fee: theirs.fee }
+  @streets = with_all_paved(@streets, signing.paved)
+  if rival == :bruno { @bruno.purse -= signing.bill } else { @odile.purse -= signing.bill }
+  signing
+}
+
+// The week is settled, and then each rival has one turn to sign, the one with lower takings first.
+// Nothing is signed in a friendly season, or once the season is over.
+pub spec fn is_all_as_reported(after: Game, before: Game, report: Report) -> Bool {
+  if after.kind == :friendly or after.is_over {
+    return report.signings == [] and is_settled_as_reported(after, before, report)
+  }
+
+  any settled: Game {
+    is_settled_as_reported(settled, before, report)
+      and (every wedding in settled.weddings { wedding.contract is none })
+      and are_signed_in_turn(after, settled, report.signings)
+  }
+}
+
+pub spec fn are_signed_in_turn(after: Game, before: Game, signings: [Signing]) -> Bool {
+  first: Shop = if before.bruno.takings <= before.odile.takings { :bruno } else { :odile }
+  second: Shop = if first == :bruno { :odile } else { :bruno }
+  (firsts, seconds) = (signing_of(first, signings), signing_of(second, signings))
+  signings.size == Int(firsts is not none) + Int(seconds is not none) and any between: Game {
+    is_signed_as_reported(between, before, first, firsts)
+      and is_signed_as_reported(after, between, second, seconds)
+  }
+}
+
+pub spec fn signing_of(rival: Shop, signings: [Signing]) -> Signing? {
+  signings.first_where(signing => signing.theirs.shop == rival)
+}
+
+// The signing is fair, the rival alone pays for its paving, its wedding gets just that contract,
+// and nothing else changes.
+pub spec fn is_signed_as_reported(after: Game, before: Game, rival: Shop, made: Signing?) -> Bool {
+  signing = made else return identical(after, before)
+  (streets, weddings, bruno, odile) = (after.streets, after.weddings, after.bruno, after.odile)
+  contract = Contract { rival, tiers: signing.theirs.tiers, fee: signing.theirs.fee }
+  identical(after, Game { ..before, streets, weddings, bruno, odile })
+    and is_fair(signing, before.streets, before.bakery(rival), before.you)
+    and streets == with_all_paved(before.streets, signing.paved)
+    and has_paid(bruno, before.bruno, if rival == :bruno { signing.bill } else { 0 })
+    and has_paid(odile, before.odile, if rival == :odile { signing.bill } else { 0 })
+    and before.weddings.has(signing.theirs.wedding)
+    and weddings.size == before.weddings.size
+    and every at, was in before.weddings {
+      weddings[at] == if was == signing.theirs.wedding { Wedding { ..was, contract } } else { was }
+    }
+}
+
+// The report tells all that happened to the money, the carts and the streets, before any signing.
+// Bruno invests first, so Odile's paving has to gain her something that his didn't.
 pub spec fn is_settled_as_reported(after: Game, before: Game, report: Report) -> Bool {
   made = report.deliveries
   (brunos, odiles) = (investment_of(:bruno, report), investment_of(:odile, report))

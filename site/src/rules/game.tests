@@ -1,5 +1,4 @@
 import ./carts { Surface }
-import ./weddings { Contract }
 
 // Every street has the one surface, and each of three couples would like seven tiers.
 fn plain_game(surface: Surface, purse: Pounds = 1000) -> Game {
@@ -102,4 +101,20 @@ test "a signed cake goes as it was agreed, and is one of its rival's two" {
 
   // The rivals match at the Dairy. Bruno's oven is then full, so Odile gets the Market's full fee.
   expect cakes == [(:bruno, :fish_hall, 2, 60), (:bruno, :dairy, 3, 117), (:odile, :market, 3, 132)]
+}
+
+test "the rival with lower takings signs first, and Bruno does on a tie" {
+  lead = each(-1, 0, 1)
+
+  // This week has no weddings, so the takings stay as they are set here.
+  var game = Game { seed: 2, kind: :cutthroat, streets: lay_streets(2) }
+  for (shop, fee) in [(Shop.bruno, 100 + lead), (Shop.odile, 100)] {
+    // So slow a cake gets no tip.
+    cake = deliver(game.streets, game.bakery(shop), announce(2, 1)[0], Booking { tiers: 1, fee })
+    game.delivered.push(Delivery { ..cake, minutes: 25 })
+    if shop == :bruno { game.bruno.earn(fee) } else { game.odile.earn(fee) }
+  }
+
+  order = game.end_week().signings.map(signing => signing.theirs.shop)
+  expect order == if lead > 0 { [Shop.odile, :bruno] } else { [Shop.bruno, :odile] }
 }

@@ -5,7 +5,7 @@ import ./bakeries { can_afford }
 import ./carts { Tiers, Upgrade }
 import ./game {
   Game, Kind, Report, are_the_weeks_cakes, can_book, can_cancel, can_pave, is_a_week_later,
-  is_booked_as_quoted, is_canceled, is_paved_as_billed, is_settled_as_reported, is_upgraded,
+  is_booked_as_quoted, is_canceled, is_paved_as_billed, is_all_as_reported, is_upgraded,
   takes_nothing_away,
 }
 import ./town { Address }
@@ -53,8 +53,7 @@ pub spec fn follows_from(after: Game, before: Game, move: Move) -> Bool {
     :pave(id) => is_paved_as_billed(after, before, id)
     :buy(upgrade) => is_upgraded(after, before, upgrade)
     :end_week => is_a_week_later(after, before) and any report: Report {
-      are_the_weeks_cakes(report.deliveries, before)
-        and is_settled_as_reported(after, before, report)
+      are_the_weeks_cakes(report.deliveries, before) and is_all_as_reported(after, before, report)
     }
   }
 }
