@@ -28,8 +28,8 @@ fn any_move(game: Game, edit rng: random.Rng) -> Move {
 }
 
 // The proofs say nothing of a move that panics.
-test "a season of any moves reaches its end, and its accepted moves replay it" (seed: Int) {
-  var rng = random.new(seed), game = Game(seed), history = History { seed }
+fn expect_any_season_to_replay(seed: Int, kind: Kind) {
+  var rng = random.new(seed), game = Game(seed, kind: kind), history = History { seed, kind }
   while not game.is_over {
     move = any_move(game, edit rng)
     if make_move(edit game, move) { history.moves.push(move) }
@@ -37,4 +37,13 @@ test "a season of any moves reaches its end, and its accepted moves replay it" (
 
   expect json.decode<History>(json.encode(history)).replay() == game
   expect game.delivered.all(made => venues.has(made.wedding.venue) and made.route.size > 0)
+}
+
+test "a season of any moves reaches its end, and its accepted moves replay it" (seed: Int) {
+  expect_any_season_to_replay(seed, :friendly)
+}
+
+test "so does a cutthroat season" {
+  set_time_limit(3m)
+  expect_any_season_to_replay(each(1..=30), :cutthroat)
 }
