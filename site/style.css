@@ -120,6 +120,7 @@ li { margin: 0 }
   font-size: 0.875rem;
 }
 .desk h2 { font: 700 1.35rem var(--font-heading); letter-spacing: 0 }
+.desk h3 { font: 700 1.05rem var(--font-heading); letter-spacing: 0 }
 .desk [role="tablist"] { flex: none }
 .desk .stack { gap: 0.6rem }
 .desk:focus { outline: none }
@@ -163,6 +164,7 @@ li { margin: 0 }
 .weddings > li { border: 1px solid var(--rule); border-radius: 12px; background: var(--cream) }
 .weddings > .open { border-color: var(--raspberry) }
 .weddings > .booked { border-color: #3d7d4e; background: #f1f7e6 }
+.weddings > .signed { border-color: var(--shop); background: color-mix(in srgb, var(--shop) 8%, white) }
 .heading {
   display: flex;
   align-items: center;
@@ -175,6 +177,7 @@ li { margin: 0 }
 .who b { font: 700 1.1rem/1.2 var(--font-heading) }
 .best { margin-left: auto; text-align: right; white-space: nowrap }
 .booked .best small, .confirmed { color: #2c6a3d; font-weight: 700 }
+.signed .best b { color: var(--shop) }
 
 .cake {
   display: flex;
@@ -188,6 +191,7 @@ li { margin: 0 }
 }
 .cake span { height: 6px; border: 1px solid #d5c0a5; border-bottom: 0; border-radius: 3px 3px 0 0 }
 .cake .iced { border-color: var(--raspberry); background: #f6a0a8 }
+.signed .iced { border-color: var(--shop); background: color-mix(in srgb, var(--shop) 40%, white) }
 
 .details { display: grid; gap: 0.45rem; padding: 0.2rem 0.75rem 0.75rem; font-size: 0.82rem }
 .ladder { display: flex; gap: 3px }
@@ -329,6 +333,6 @@ dialog { background: var(--cream); color: var(--ink) }
   .surface-key canvas { width: 1.7rem }
   .desk { contain: none; padding-bottom: 0 }
   .desk > footer { position: sticky; bottom: 0; padding-bottom: 0.5rem; background: var(--paper) }
-  .details { scroll-margin-bottom: 4.5rem }
+  .details, #signings { scroll-margin-bottom: 4.5rem }
   .scroller { overflow: visible }
 }

@@ -45,6 +45,10 @@ pub fn pave(tab: BrowserTab, street: Str) {
   tab.click(css(".sheet .primary"))
 }
 
+pub fn skip_to_report(tab: BrowserTab) {
+  for step in ["Skip this week", "Skip it", "Skip ahead"] { tab.click(step) }
+}
+
 pub fn point_on_map(tab: BrowserTab, at: Point) {
   scale = map_scale(tab)
   tab.point_at(css("#marks"), at.x * scale, at.y * scale)

@@ -19,7 +19,13 @@ pub var venue: Address? = none
 pub var tiers: Tiers = 1
 
 live wedding = play.game.weddings.first_where(listed => listed.venue == @venue)
-pub live advice: Advice? = @wedding.map(chosen => advise(play.game, chosen, @tiers))
+
+// There's nothing to advise about a wedding that a rival has signed.
+pub live advice: Advice? = if @wedding is some(chosen) and chosen.contract is none {
+  advise(play.game, chosen, @tiers)
+} else {
+  none
+}
 
 // Opens a wedding at the tallest cake that can be delivered there.
 pub fn open_wedding(place: Address) {

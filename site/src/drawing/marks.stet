@@ -4,7 +4,7 @@ import ../rules/advice { Advice }
 import ../rules/game { Game }
 import ../rules/paving { with_paved }
 import ../rules/streets { Street }
-import ../rules/town { Shop, venues }
+import ../rules/town { Address, Shop, venues }
 import ../rules/weddings { Wedding }
 import ./geometry { Point, balloon_position, curve_of, pearls_along, position }
 import ./shading { color_of }
@@ -13,12 +13,15 @@ import ./shapes {
 }
 import ./town_picture { draw_name }
 
-// A balloon shows how many tiers the couple wants, and turns green once they're booked.
+// A balloon shows how many tiers the couple wants, and turns green once they're booked. A signed
+// one has its rival's color and height.
 pub fn draw_balloon(pen: Pen, wedding: Wedding, is_raised: Bool) {
   claim figure.calls.size == 1
   claim before figure(_, _, text, _, _, _) {
     if wedding.booking is some(booking) {
       text == "{booking.tiers}"
+    } else if wedding.contract is some(contract) {
+      text == "{contract.tiers}"
     } else {
       text == "{wedding.wish}"
     }
@@ -33,9 +36,22 @@ pub fn draw_balloon(pen: Pen, wedding: Wedding, is_raised: Bool) {
     pen.bezier_curve_to(-34, -4, -14, -27, 0, -11)
     pen.bezier_curve_to(14, -27, 34, -4, 0, 18)
     outline(pen, "white", 7.0)
-    fill(pen, if wedding.booking is none { "#e8364f" } else { "#3d8d55" })
+    fill(pen, balloon_color(wedding))
     outline(pen, ink, 1.3)
-    figure(pen, "white", "{wedding.booking?.tiers else wedding.wish}", 0.0, 0.0, 18)
+    tiers = wedding.booking?.tiers else wedding.contract?.tiers else wedding.wish
+    figure(pen, "white", "{tiers}", 0.0, 0.0, 18)
+  })
+}
+
+fn balloon_color(wedding: Wedding) -> Str {
+  if wedding.contract is some(contract) { return color_of(contract.rival) }
+  if wedding.booking is none { "#e8364f" } else { "#3d8d55" }
+}
+
+// Blue and violet are alike to some eyes, so a rival's heart has their name over it too.
+pub fn draw_signature(pen: Pen, venue: Address, rival: Shop, text: Str) {
+  placed(pen, balloon_position(venue).plus(0.0, -27.0), scale: 0.85, () => {
+    tag(pen, color_of(rival), text, Point(0.0, 0.0))
   })
 }
 

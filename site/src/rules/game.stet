@@ -123,6 +123,9 @@ pub fn Game.survey_over(self, streets: [Street]) -> Survey {
   Survey { you: @you.reach(streets), bruno: @bruno.reach(streets), odile: @odile.reach(streets) }
 }
 
+// Whether the rivals get to sign when this week ends.
+pub fn Game.has_signings_ahead(self) -> Bool { @kind == :cutthroat and @week < last_week }
+
 pub fn Game.cakes_booked(self) -> Int { @weddings.count(wedding => wedding.booking is not none) }
 
 // A wedding that's already booked can change its cake, even when the oven is full.

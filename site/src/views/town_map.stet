@@ -2,7 +2,7 @@
 import browser
 import extra/zoomable { Zoomable }
 import ../drawing/geometry { Curve, Point, map_width }
-import ../drawing/marks { draw_advice, draw_balloon, draw_proposal, draw_street_name }
+import ../drawing/marks { draw_advice, draw_balloon, draw_proposal, draw_signature, draw_street_name }
 import ../drawing/picking { Target, target_at }
 import ../drawing/procession { draw_procession }
 import ../drawing/roads { draw_road }
@@ -110,6 +110,7 @@ fn draw_marks(pen: Pen, hovered: Target?) {
       wedding,
       selection.venue == wedding.venue or hovered == :wedding(wedding.venue),
     )
+    if wedding.contract?.rival is some(rival) { draw_signature(pen, wedding.venue, rival, rival.label) }
   }
 
   if hovered is some(:street(id)) and selection.street != id {

@@ -6,9 +6,11 @@ import ../rules/deliveries { Delivery }
 import ../rules/forecasts { Forecast, forecast }
 import ../rules/reach { Limit }
 import ../rules/roadworks { Roadworks }
-import ../rules/weddings { Wedding, grand_fee, last_week }
+import ../rules/signings { best_cake }
+import ../rules/town { Shop }
+import ../rules/weddings { Contract, Wedding, grand_fee, last_week }
 import ../selection
-import ./words { pounds, tier_count }
+import ./words { cake_words, pounds, tier_count }
 
 pub view WeddingList() {
   if play.game.week == 1 {
@@ -21,9 +23,22 @@ pub view WeddingList() {
   <ul class="weddings">
     for wedding in play.game.weddings {
       is_open = selection.venue == wedding.venue
-      <li class.open={is_open} class.booked={wedding.booking is not none}>
+      <li
+        class="shop-{(wedding.contract?.rival else Shop.you).name}"
+        class.open={is_open}
+        class.booked={wedding.booking is not none}
+        class.signed={wedding.contract is not none}
+      >
         <Heading wedding={wedding} is_open={is_open}/>
-        if is_open { <Details wedding={wedding}/> }
+        if is_open {
+          <div id="details" class="details" on.mount={Window.scroll_into_view("details")}>
+            if wedding.contract is some(contract) {
+              <Signed wedding={wedding} contract={contract}/>
+            } else {
+              <Details wedding={wedding}/>
+            }
+          </div>
+        }
       </li>
     }
   </ul>
@@ -51,10 +66,7 @@ view Heading(wedding: Wedding, is_open: Bool) {
   >
     <span class="cake" aria-hidden="true">
       for tier in reverse 0..wedding.wish {
-        <span
-          class.iced={tier < (wedding.booking?.tiers else @offer)}
-          style.width="{36 - 4 * tier}px"
-        ></span>
+        <span class.iced={tier < @terms.tiers} style.width="{36 - 4 * tier}px"></span>
       }
     </span>
     <span class="who">
@@ -62,43 +74,66 @@ view Heading(wedding: Wedding, is_open: Bool) {
       <small>"{wedding.venue.label} · wants {wedding.wish}"</small>
     </span>
     <span class="best">
-      if @terms.fee is some(fee) { <b>{pounds(fee)}</b> }
+      if @terms.headline is some(headline) { <b>{headline}</b> }
       <small>{@terms.note}</small>
     </span>
   </button>
 }
 
 // A wedding's button shows these, and its label says them too.
-data Terms { fee: Int?, note: Text }
+data Terms { tiers: Limit, headline: Text?, note: Text }
 
 fn terms_for(wedding: Wedding, offer: Limit) -> Terms {
-  if wedding.booking is some(booking) {
-    taller = if offer > booking.tiers { ", could be {offer}" } else { "" }
-    return Terms { fee: booking.fee, note: "Booked {booking.tiers}{taller}" }
+  if wedding.contract is some(contract) {
+    note = "signed {tier_count(contract.tiers)}"
+    return Terms { tiers: contract.tiers, headline: contract.rival.label, note }
   }
 
-  tiers = Tiers.of(offer) else return Terms { fee: none, note: "Out of reach" }
-  Terms { fee: play.survey.fee(wedding, tiers), note: "for {tier_count(tiers)}" }
+  if wedding.booking is some(booking) {
+    taller = if offer > booking.tiers { ", could be {offer}" } else { "" }
+    return Terms {
+      tiers: booking.tiers,
+      headline: pounds(booking.fee),
+      note: "Booked {booking.tiers}{taller}",
+    }
+  }
+
+  tiers = Tiers.of(offer) else return Terms { tiers: 0, headline: none, note: "Out of reach" }
+  Terms {
+    tiers,
+    headline: pounds(play.survey.fee(wedding, tiers)),
+    note: "for {tier_count(tiers)}",
+  }
 }
 
-fn Terms.spoken(self) -> Text { @fee.map(fee => "{pounds(fee)} {@note}") else @note }
+fn Terms.spoken(self) -> Text { @headline.map(headline => "{headline} {@note}") else @note }
+
+view Signed(wedding: Wedding, contract: Contract) {
+  <p class="contract">
+    "{contract.rival.label} has signed this wedding, and will bring {tier_count(contract.tiers)}. "
+    "You can’t book it, whatever you improve."
+  </p>
+  if best_cake(play.game.streets, play.game.you, wedding) is some(cake) {
+    <p class="competition">
+      "Your own best today would be {cake_words(cake.tiers, cake.minutes)}."
+    </p>
+  }
+}
 
 view Details(wedding: Wedding) {
-  <div id="details" class="details" on.mount={Window.scroll_into_view("details")}>
-    <Ladder wedding={wedding}/>
-    <Competition wedding={wedding}/>
-    match selection.advice {
-      some(:ready(delivery)) => <Quote wedding={wedding} delivery={delivery}/>
-      some(:needs_paving(works)) => <Obstacles works={works}/>
-      some(:needs_upgrade) => <p class="obstacles">
-        "Even a paved street is too rough for this cake. Your cart needs springs or a steadier driver."
-      </p>
-      none => {}
-    }
-    if wedding.booking is not none {
-      <button on.click={play.make(:cancel(wedding.venue))}>"Cancel the booking"</button>
-    }
-  </div>
+  <Ladder wedding={wedding}/>
+  <Competition wedding={wedding}/>
+  match selection.advice {
+    some(:ready(delivery)) => <Quote wedding={wedding} delivery={delivery}/>
+    some(:needs_paving(works)) => <Obstacles works={works}/>
+    some(:needs_upgrade) => <p class="obstacles">
+      "Even a paved street is too rough for this cake. Your cart needs springs or a steadier driver."
+    </p>
+    none => {}
+  }
+  if wedding.booking is not none {
+    <button on.click={play.make(:cancel(wedding.venue))}>"Cancel the booking"</button>
+  }
 }
 
 view Ladder(wedding: Wedding) {
