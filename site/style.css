@@ -77,6 +77,16 @@ li { margin: 0 }
   border-radius: 14px;
   box-shadow: 0 0 0 1px var(--rule), 0 3px 12px #43282b22;
 }
+.map-notice { position: relative; z-index: 1; pointer-events: none }
+.map-notice p {
+  position: absolute;
+  inset: 0.5rem auto auto 0.5rem;
+  padding: 0.3rem 0.8rem;
+  border: 2px dashed var(--ink);
+  border-radius: 1rem;
+  background: var(--cream);
+  font: 700 1.05rem var(--font-heading);
+}
 .layers { position: relative; width: 100% }
 .layers canvas { display: block; width: 100% }
 .layers canvas + canvas { position: absolute; inset: 0 }
@@ -232,6 +242,13 @@ li { margin: 0 }
   background: #fbe6c8;
 }
 
+/* The diary is in pencil, like its hearts on the map. */
+
+.diary > li { border: 1px dashed var(--soft-ink); background: none }
+.diary > .open { border-color: var(--ink); background: var(--cream) }
+.diary .cake .iced { border-color: var(--soft-ink); background: var(--rule) }
+.note.ahead { background: #eadfcb }
+
 /* Paving */
 
 .suggestions { display: grid; gap: 0.4rem }
@@ -327,6 +344,7 @@ dialog { background: var(--cream); color: var(--ink) }
   .figures { gap: 0.8rem }
   .figures dd { font-size: 1.1rem }
   .options button, .shops button { padding: 0.3rem 0.55rem; font-size: 0.78rem }
+  .map-notice p { padding: 0.1rem 0.5rem; border-width: 1px; font-size: 0.75rem }
   .ramp span { display: none }
   .ramp li { width: 1.4rem }
   .surface-key { justify-content: center; font-size: 0.72rem }

@@ -1,7 +1,7 @@
 // Most page tests play in the town of seed 2, and their figures are worked out from its streets.
 import json
 import test_tabs { BrowserTab, css, open_blank_tab }
-import ./drawing/geometry { Point, curve_of, map_width, position }
+import ./drawing/geometry { Point, balloon_position, curve_of, map_width, position }
 import ./rules/game { Kind }
 import ./rules/history { History, Move }
 import ./rules/streets { lay_streets }
@@ -29,6 +29,10 @@ pub fn colors(tab: BrowserTab, canvas: Str, points: [Point]) -> List<Text> {
 
 pub fn ground(tab: BrowserTab, address: Address) -> Text {
   color(tab, "#town", position(address).plus(-30.0, 48.0))
+}
+
+pub fn heart(tab: BrowserTab, venue: Address) -> Text {
+  color(tab, "#marks", balloon_position(venue).plus(-11.0, -6.0))
 }
 
 pub fn purse(tab: BrowserTab) -> Text { tab.texts(css(".purse dd")).join("") }

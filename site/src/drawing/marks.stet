@@ -27,8 +27,32 @@ pub fn draw_balloon(pen: Pen, wedding: Wedding, is_raised: Bool) {
     }
   }
 
-  at = balloon_position(wedding.venue)
-  knot = at.toward(position(wedding.venue), 0.5)
+  draw_heart(pen, wedding.venue, is_raised, () => {
+    fill(pen, balloon_color(wedding))
+    outline(pen, ink, 1.3)
+    tiers = wedding.booking?.tiers else wedding.contract?.tiers else wedding.wish
+    figure(pen, "white", "{tiers}", 0.0, 0.0, 18)
+  })
+}
+
+// Next week's balloons are only penciled in.
+pub fn draw_diary_balloon(pen: Pen, wedding: Wedding, is_raised: Bool) {
+  claim figure.calls.size == 1
+  claim before figure(_, _, text, _, _, _) { text == "{wedding.wish}" }
+
+  draw_heart(pen, wedding.venue, is_raised, () => {
+    fill(pen, cream)
+    pen.set_line_dash([3.0, 4.5])
+    outline(pen, ink, 2.4)
+    pen.set_line_dash(List<F64>())
+    figure(pen, ink, "{wedding.wish}", 0.0, 0.0, 18)
+  })
+}
+
+// Ties a heart to a venue, for `decorate` to fill in.
+fn draw_heart(pen: Pen, venue: Address, is_raised: Bool, decorate: fn()) {
+  at = balloon_position(venue)
+  knot = at.toward(position(venue), 0.5)
   line(pen, ink, 1.0, [(at.x, at.y + 16.0), (knot.x, knot.y + 12.0)])
   placed(pen, at, scale: if is_raised { 1.3 } else { 1.0 }, () => {
     pen.begin_path()
@@ -36,10 +60,7 @@ pub fn draw_balloon(pen: Pen, wedding: Wedding, is_raised: Bool) {
     pen.bezier_curve_to(-34, -4, -14, -27, 0, -11)
     pen.bezier_curve_to(14, -27, 34, -4, 0, 18)
     outline(pen, "white", 7.0)
-    fill(pen, balloon_color(wedding))
-    outline(pen, ink, 1.3)
-    tiers = wedding.booking?.tiers else wedding.contract?.tiers else wedding.wish
-    figure(pen, "white", "{tiers}", 0.0, 0.0, 18)
+    decorate()
   })
 }
 

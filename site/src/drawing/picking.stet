@@ -1,13 +1,15 @@
 // Works out what a point on the map is meant to choose.
 import ../rules/game { Game }
 import ../rules/town { Address }
+import ../rules/weddings { Wedding }
 import ./geometry { Point, balloon_position, curve_of, position }
 
 pub type Target = wedding(Address) | street(Int)
 
-pub fn target_at(game: Game, point: Point) -> Target? {
+// `weddings` are those whose balloons are on show.
+pub fn target_at(game: Game, weddings: [Wedding], point: Point) -> Target? {
   if game.is_over { return none }
-  for wedding in game.weddings {
+  for wedding in weddings {
     is_on_balloon = balloon_position(wedding.venue).distance(point) < 24.0
     if is_on_balloon or is_on_landmark(wedding.venue, point) { return :wedding(wedding.venue) }
   }

@@ -117,7 +117,7 @@ test "every button announces what it shows, whatever is pressed on the desk" {
   var rng = random.new(seed)
   tab = open_game(seed: seed)
   for _ in 0..20 {
-    choices = tab.texts(css(".scroller button:enabled, .desk [role=tab]:nth-child(-n + 2)"))
+    choices = tab.texts(css(".scroller button:enabled, .desk [role=tab]:nth-child(-n + 3)"))
     tab.click(css(".desk button", text: choices[rng.below(choices.size)]))
     expect_all_announced(tab)
   }

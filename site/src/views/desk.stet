@@ -4,6 +4,7 @@ import widgets/tabs
 import ../play
 import ../rules/bakeries { cakes_a_week }
 import ../selection { Tab }
+import ./diary { Diary }
 import ./league { League, Results }
 import ./paving_office { PavingOffice }
 import ./stable { Stable }
@@ -24,11 +25,12 @@ pub view Desk() {
 
 view Planner() {
   live booked = play.game.cakes_booked()
+  live items = Tab.all.filter(tab => tab != :diary or not play.next_weddings.is_empty())
 
   <tabs.Tabs
     id="desk"
     aria-label="Your desk"
-    items={Tab.all}
+    items={@items}
     selected={selection.tab}
     on.select={selection.open(value)}
   >
@@ -37,6 +39,7 @@ view Planner() {
   <tabs.Panel id="desk" class="scroller">
     match selection.tab {
       :weddings => <WeddingList/>
+      :diary => <Diary/>
       :paving => <PavingOffice/>
       :cart => <Stable/>
       :rivals => <League/>

@@ -1,14 +1,8 @@
 // What the page shows of the rivals' signings, on Saturday and in the week after.
 import test_tabs { BrowserTab, css, open_blank_tab }
-import ../drawing/geometry { balloon_position }
-import ../helpers { color, middle_of, open_game, pave, skip_to_report, wedding_of }
-import ../rules/town { Address }
+import ../helpers { color, heart, middle_of, open_game, pave, skip_to_report, wedding_of }
 
 with test_tabs
-
-fn heart(tab: BrowserTab, venue: Address) -> Text {
-  color(tab, "#marks", balloon_position(venue).plus(-11.0, -6.0))
-}
 
 fn purses(tab: BrowserTab) -> List<Text> {
   tab.click("Rivals")

@@ -2,7 +2,9 @@
 import browser
 import extra/zoomable { Zoomable }
 import ../drawing/geometry { Curve, Point, map_width }
-import ../drawing/marks { draw_advice, draw_balloon, draw_proposal, draw_signature, draw_street_name }
+import ../drawing/marks {
+  draw_advice, draw_balloon, draw_diary_balloon, draw_proposal, draw_signature, draw_street_name,
+}
 import ../drawing/picking { Target, target_at }
 import ../drawing/procession { draw_procession }
 import ../drawing/roads { draw_road }
@@ -19,6 +21,11 @@ var shown = Shop.you
 pub view TownMap() {
   <section class="town" aria-label="The town">
     <ShadingKey/>
+    <div class="map-notice" role="status">
+      if selection.is_looking_ahead and play.saturday is none {
+        <p>"The map shows next week’s weddings"</p>
+      }
+    </div>
     <Zoomable label="The town" class="map" most={3.0}>
       <div class="layers">
         <TownLayer/>if play.saturday is none { <MarksLayer/> } else { <CartsLayer/> }
@@ -51,6 +58,7 @@ view MarksLayer() {
       selection.street,
       selection.venue,
       selection.tiers,
+      selection.is_looking_ahead,
       @shown,
       @hovered
 
@@ -84,7 +92,7 @@ view CartsLayer() {
 
 fn target_under(event: PointerEvent) -> Target? {
   scale = map_width / event.width
-  target_at(play.game, Point(event.x * scale, event.y * scale))
+  target_at(play.game, selection.weddings, Point(event.x * scale, event.y * scale))
 }
 
 fn choose(event: PointerEvent) {
@@ -96,7 +104,7 @@ fn choose(event: PointerEvent) {
 }
 
 fn draw_marks(pen: Pen, hovered: Target?) {
-  if selection.tab == :weddings and selection.advice is some(advice) {
+  if selection.tab is :weddings | :diary and selection.advice is some(advice) {
     draw_advice(pen, play.game.streets, advice)
   }
 
@@ -104,13 +112,17 @@ fn draw_marks(pen: Pen, hovered: Target?) {
     draw_proposal(pen, play.game, id, @shown)
   }
 
-  for wedding in play.game.weddings {
-    draw_balloon(
-      pen,
-      wedding,
-      selection.venue == wedding.venue or hovered == :wedding(wedding.venue),
-    )
-    if wedding.contract?.rival is some(rival) { draw_signature(pen, wedding.venue, rival, rival.label) }
+  for wedding in selection.weddings {
+    is_raised = selection.venue == wedding.venue or hovered == :wedding(wedding.venue)
+    if selection.is_looking_ahead {
+      draw_diary_balloon(pen, wedding, is_raised)
+    } else {
+      draw_balloon(pen, wedding, is_raised)
+    }
+
+    if wedding.contract?.rival is some(rival) {
+      draw_signature(pen, wedding.venue, rival, rival.label)
+    }
   }
 
   if hovered is some(:street(id)) and selection.street != id {

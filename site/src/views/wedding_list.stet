@@ -29,7 +29,7 @@ pub view WeddingList() {
         class.booked={wedding.booking is not none}
         class.signed={wedding.contract is not none}
       >
-        <Heading wedding={wedding} is_open={is_open}/>
+        <Heading wedding={wedding} terms={terms_for(wedding)} is_open={is_open}/>
         if is_open {
           <div id="details" class="details" on.mount={Window.scroll_into_view("details")}>
             if wedding.contract is some(contract) {
@@ -51,14 +51,12 @@ pub view WeddingList() {
   }
 }
 
-view Heading(wedding: Wedding, is_open: Bool) {
-  live offer = play.survey.offer(:you, wedding)
-  live terms = terms_for(wedding, @offer)
+pub view Heading(wedding: Wedding, terms: Terms, is_open: Bool) {
   live request = "{wedding.venue.label}, wants {tier_count(wedding.wish)}"
 
   <button
     class="plain heading"
-    aria-label="{wedding.couple}, {@request}, {@terms.spoken()}"
+    aria-label="{wedding.couple}, {@request}, {terms.spoken()}"
     aria-expanded={is_open}
     on.click={
       if is_open { selection.close_wedding() } else { selection.open_wedding(wedding.venue) }
@@ -66,7 +64,7 @@ view Heading(wedding: Wedding, is_open: Bool) {
   >
     <span class="cake" aria-hidden="true">
       for tier in reverse 0..wedding.wish {
-        <span class.iced={tier < @terms.tiers} style.width="{36 - 4 * tier}px"></span>
+        <span class.iced={tier < terms.tiers} style.width="{36 - 4 * tier}px"></span>
       }
     </span>
     <span class="who">
@@ -74,21 +72,22 @@ view Heading(wedding: Wedding, is_open: Bool) {
       <small>"{wedding.venue.label} · wants {wedding.wish}"</small>
     </span>
     <span class="best">
-      if @terms.headline is some(headline) { <b>{headline}</b> }
-      <small>{@terms.note}</small>
+      if terms.headline is some(headline) { <b>{headline}</b> }
+      <small>{terms.note}</small>
     </span>
   </button>
 }
 
 // A wedding's button shows these, and its label says them too.
-data Terms { tiers: Limit, headline: Text?, note: Text }
+pub data Terms { tiers: Limit, headline: Text?, note: Text }
 
-fn terms_for(wedding: Wedding, offer: Limit) -> Terms {
+fn terms_for(wedding: Wedding) -> Terms {
   if wedding.contract is some(contract) {
     note = "signed {tier_count(contract.tiers)}"
     return Terms { tiers: contract.tiers, headline: contract.rival.label, note }
   }
 
+  offer = play.survey.offer(:you, wedding)
   if wedding.booking is some(booking) {
     taller = if offer > booking.tiers { ", could be {offer}" } else { "" }
     return Terms {
@@ -121,14 +120,12 @@ view Signed(wedding: Wedding, contract: Contract) {
 }
 
 view Details(wedding: Wedding) {
-  <Ladder wedding={wedding}/>
+  <Ladder wedding={wedding} shows_fees/>
   <Competition wedding={wedding}/>
   match selection.advice {
     some(:ready(delivery)) => <Quote wedding={wedding} delivery={delivery}/>
     some(:needs_paving(works)) => <Obstacles works={works}/>
-    some(:needs_upgrade) => <p class="obstacles">
-      "Even a paved street is too rough for this cake. Your cart needs springs or a steadier driver."
-    </p>
+    some(:needs_upgrade) => <NeedsUpgrade/>
     none => {}
   }
   if wedding.booking is not none {
@@ -136,17 +133,18 @@ view Details(wedding: Wedding) {
   }
 }
 
-view Ladder(wedding: Wedding) {
+pub view Ladder(wedding: Wedding, shows_fees: Bool = false) {
   live limit = play.survey.you.at(wedding.venue)
 
   <div class="ladder" role="group" aria-label="Height of the cake">
     for tiers in 1..=wedding.wish {
       if wedding.offer(tiers) == 0 { continue }
       is_locked = tiers > @limit
-      fee = pounds(forecast(play.game, wedding, tiers).fee)
+      fee: Text? = if shows_fees { pounds(forecast(play.game, wedding, tiers).fee) } else { none }
+      offer = fee.map(shown => "{tier_count(tiers)}, {shown}") else tier_count(tiers)
       <button
         class.locked={is_locked}
-        aria-label={"{tier_count(tiers)}, {fee}" + if is_locked { ", locked" } else { "" }}
+        aria-label={offer + if is_locked { ", locked" } else { "" }}
         aria-pressed={tiers == selection.tiers}
         on.click={selection.consider(tiers)}
       >
@@ -154,7 +152,7 @@ view Ladder(wedding: Wedding) {
           "{tiers}"
           if is_locked { <Icon name={icons.lock}/> }
         </b>
-        <small>{fee}</small>
+        if fee is some(shown) { <small>{shown}</small> }
       </button>
     }
   </div>
@@ -189,10 +187,14 @@ fn explain(shown: Forecast) -> Text {
   }
 }
 
-view Quote(wedding: Wedding, delivery: Delivery) {
+pub view Way(delivery: Delivery) {
   live way = delivery.route.map(id => play.game.streets[id].name).join(" → ")
 
   <p class="route"><b>"{delivery.minutes} min"</b> " by {@way}"</p>
+}
+
+view Quote(wedding: Wedding, delivery: Delivery) {
+  <Way delivery={delivery}/>
   <p class="earnings">
     "{pounds(delivery.fee)} fee + {pounds(delivery.tip())} tip for speed"
     if delivery.drivers_cut() > 0 { " − {pounds(delivery.drivers_cut())} for the driver" }
@@ -211,7 +213,13 @@ view Quote(wedding: Wedding, delivery: Delivery) {
   }
 }
 
-view Obstacles(works: Roadworks) {
+pub view NeedsUpgrade() {
+  <p class="obstacles">
+    "Even a paved street is too rough for this cake. Your cart needs springs or a steadier driver."
+  </p>
+}
+
+pub view Obstacles(works: Roadworks) {
   <div class="obstacles">
     <p>
       "Every route is too rough for {tier_count(selection.tiers)}. "
