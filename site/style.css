@@ -247,7 +247,11 @@ li { margin: 0 }
 .diary > li { border: 1px dashed var(--soft-ink); background: none }
 .diary > .open { border-color: var(--ink); background: var(--cream) }
 .diary .cake .iced { border-color: var(--soft-ink); background: var(--rule) }
+.diary > .at-risk { border: 1.5px dashed var(--shop) }
+.who strong { font-size: 0.78rem }
 .note.ahead { background: #eadfcb }
+.forecast { display: grid; gap: 0.35rem; margin-bottom: 0.5rem; font-size: 0.82rem }
+.forecast p { padding-left: 0.6rem; border-left: 3px solid var(--shop) }
 
 /* Paving */
 

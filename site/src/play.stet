@@ -1,6 +1,6 @@
 // The game that's being played, which is saved as soon as it's shown and after every move.
 import storage
-import ./rules/diary { weddings_ahead }
+import ./rules/diary { signings_ahead, weddings_ahead }
 import ./rules/game { Game, Kind, Report }
 import ./rules/history { History, Move, make_move }
 import ./rules/timetable { last_minute, schedule }
@@ -26,6 +26,7 @@ pub var minute = 0.0
 pub live game = @saturday?.town else @latest
 pub live survey = @game.survey()
 pub live next_weddings = weddings_ahead(@game)
+pub live next_signings = signings_ahead(@game)
 pub live runs = schedule(@saturday?.report.deliveries else [])
 pub live are_carts_out = @minute < last_minute(@runs)
 

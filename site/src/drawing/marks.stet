@@ -71,7 +71,7 @@ fn balloon_color(wedding: Wedding) -> Str {
 
 // Blue and violet are alike to some eyes, so a rival's heart has their name over it too.
 pub fn draw_signature(pen: Pen, venue: Address, rival: Shop, text: Str) {
-  placed(pen, balloon_position(venue).plus(0.0, -27.0), scale: 0.85, () => {
+  placed(pen, balloon_position(venue).plus(0.0, -27.0), scale: 0.8, () => {
     tag(pen, color_of(rival), text, Point(0.0, 0.0))
   })
 }

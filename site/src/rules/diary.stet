@@ -1,7 +1,25 @@
 // What the player can know of next week. Nothing here changes the game.
-import ./game { Game }
+import ./game { Game, can_pave }
+import ./signings { Signing }
 import ./weddings { Wedding, announce, last_week }
 
 pub fn weddings_ahead(game: Game) -> List<Wedding> {
   if game.week == last_week { [] } else { announce(game.seed, game.week + 1) }
+}
+
+// What the rivals would sign if the week ended now. It ends the week in a copy of the game, so the
+// diary has no rules of its own to get wrong.
+pub fn signings_ahead(game: Game) -> List<Signing> {
+  if not game.has_signings_ahead() { return [] }
+  var rehearsal = copy game
+  rehearsal.end_week().signings
+}
+
+// The same, once the player had paved this street. It's none if they couldn't.
+pub fn signings_after_paving(game: Game, id: Int) -> List<Signing>? {
+  claim (result is not none) == can_pave(game, id)
+
+  var rehearsal = copy game
+  if not rehearsal.pave(id) { return none }
+  signings_ahead(rehearsal)
 }

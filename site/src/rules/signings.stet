@@ -8,6 +8,7 @@ import ./rivals { reserve }
 import ./roadworks { cheapest_cure, is_cure, price_of_all }
 import ./routes { Route }
 import ./streets { Street }
+import ./town { Address, Shop }
 import ./weddings { Booking, Wedding, would_take }
 
 pub data Cake { tiers: Tiers, minutes: Int }
@@ -37,6 +38,10 @@ pub spec fn is_best_cake(best: Cake?, streets: [Street], bakery: Bakery, wedding
 
 // `theirs` and `yours` are the two cakes that were compared, once the streets in `paved` were.
 pub data Signing { theirs: Delivery, yours: Cake?, paved: List<Int>, bill: Pounds }
+
+pub fn signer_at(venue: Address, signings: [Signing]) -> Shop? {
+  signings.first_where(signing => signing.theirs.wedding.venue == venue)?.theirs.shop
+}
 
 // The highest fee wins, then the smallest bill, and then the earliest in the list.
 pub fn choose_signing(

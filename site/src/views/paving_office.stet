@@ -3,8 +3,11 @@ import widgets/toasts
 import ../play
 import ../rules/paving { gains, paving_price }
 import ../rules/advice { best_streets }
+import ../rules/diary { signings_after_paving }
+import ../rules/signings { Signing }
 import ../rules/town { Shop }
 import ../selection
+import ./signing_forecast { SigningForecast }
 import ./words { pounds, tier_count }
 
 pub view PavingOffice() {
@@ -78,6 +81,11 @@ view StreetCard(id: Int) {
 view Estimate(id: Int) {
   live bill = play.game.bill(id)
   live shortfall = @bill.you - play.game.you.purse
+  live signings: List<Signing>? = if play.game.has_signings_ahead() {
+    signings_after_paving(play.game, id)
+  } else {
+    none
+  }
 
   <ul class="bill">
     <li><b>"The whole bill"</b><b>{pounds(paving_price(play.game.streets[id]))}</b></li>
@@ -85,7 +93,13 @@ view Estimate(id: Int) {
     <Share id={id} shop={:odile} amount={@bill.odile}/>
     <Share id={id} shop={:you} amount={@bill.you}/>
   </ul>
-  <button class="primary" disabled={@shortfall > 0} on.click={order_paving(id)}>
+  if @signings is some(signings) { <SigningForecast signings={signings} is_after_paving/> }
+  <button
+    class="primary"
+    aria-describedby={if @signings is none { none } else { "forecast" }}
+    disabled={@shortfall > 0}
+    on.click={order_paving(id)}
+  >
     "Pave it for {pounds(@bill.you)}"
   </button>
   if @shortfall > 0 { <small>"You need {pounds(@shortfall)} more."</small> }

@@ -13,6 +13,7 @@ import ../drawing/shapes { Pen, fresh_pen }
 import ../drawing/town_picture { draw_town }
 import ../play
 import ../rules/carts { Surface, most_tiers }
+import ../rules/signings { signer_at }
 import ../rules/town { Shop }
 import ../selection
 
@@ -23,7 +24,7 @@ pub view TownMap() {
     <ShadingKey/>
     <div class="map-notice" role="status">
       if selection.is_looking_ahead and play.saturday is none {
-        <p>"The map shows next week’s weddings"</p>
+        <p>"Next week’s weddings"</p>
       }
     </div>
     <Zoomable label="The town" class="map" most={3.0}>
@@ -116,11 +117,11 @@ fn draw_marks(pen: Pen, hovered: Target?) {
     is_raised = selection.venue == wedding.venue or hovered == :wedding(wedding.venue)
     if selection.is_looking_ahead {
       draw_diary_balloon(pen, wedding, is_raised)
+      rival = signer_at(wedding.venue, play.next_signings) else continue
+      draw_signature(pen, wedding.venue, rival, "{rival.label}?")
     } else {
       draw_balloon(pen, wedding, is_raised)
-    }
-
-    if wedding.contract?.rival is some(rival) {
+      rival = wedding.contract?.rival else continue
       draw_signature(pen, wedding.venue, rival, rival.label)
     }
   }

@@ -70,6 +70,7 @@ pub view Heading(wedding: Wedding, terms: Terms, is_open: Bool) {
     <span class="who">
       <b>{wedding.couple}</b>
       <small>"{wedding.venue.label} · wants {wedding.wish}"</small>
+      if terms.warning is some(warning) { <strong class="shop">{warning}</strong> }
     </span>
     <span class="best">
       if terms.headline is some(headline) { <b>{headline}</b> }
@@ -79,7 +80,7 @@ pub view Heading(wedding: Wedding, terms: Terms, is_open: Bool) {
 }
 
 // A wedding's button shows these, and its label says them too.
-pub data Terms { tiers: Limit, headline: Text?, note: Text }
+pub data Terms { tiers: Limit, headline: Text?, note: Text, warning: Text? = none }
 
 fn terms_for(wedding: Wedding) -> Terms {
   if wedding.contract is some(contract) {
@@ -105,7 +106,10 @@ fn terms_for(wedding: Wedding) -> Terms {
   }
 }
 
-fn Terms.spoken(self) -> Text { @headline.map(headline => "{headline} {@note}") else @note }
+fn Terms.spoken(self) -> Text {
+  said = @headline.map(headline => "{headline} {@note}") else @note
+  @warning.map(warning => "{said}, {warning}") else said
+}
 
 view Signed(wedding: Wedding, contract: Contract) {
   <p class="contract">
