@@ -46,7 +46,9 @@ test "a new game is only started after asking, even while the carts are out" {
 test "every tab of the desk fits a phone" {
   tab = open_game()
   tab.resize(360, 740)
-  for step in [wedding_of("Olive & Elio"), "Diary", wedding_of("Mabel & Tess"), "Paving", "Cart", "Rivals"] {
+  for step in [
+    wedding_of("Olive & Elio"), "Diary", wedding_of("Mabel & Tess"), "Paving", "Cart", "Rivals",
+  ] {
     tab.click(step)
     expect not tab.overflows_horizontally(css("html"))
   }

@@ -40,7 +40,8 @@ fn terms_of(signing: Signing) -> Text {
     "after paving {street_names(play.game.streets, signing.paved)}"
   }
 
-  yours = signing.yours.map(cake => "your {cake_words(cake.tiers, cake.minutes)}") else "no cake of yours"
+  yours =
+    signing.yours.map(cake => "your {cake_words(cake.tiers, cake.minutes)}") else "no cake of yours"
   "at the {theirs.wedding.venue.label}, with {cake_words(theirs.tiers, theirs.minutes)} {paving}, "
     + "against {yours} by then"
 }

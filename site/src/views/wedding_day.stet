@@ -119,7 +119,9 @@ view SigningNews(signings: [Signing]) {
   }
   for rival in town.rivals {
     if signings.any(signing => signing.theirs.shop == rival) { continue }
-    <p class="news signing shop-{rival.name}"><b class="shop">{rival.label}</b> " signs nothing."</p>
+    <p class="news signing shop-{rival.name}">
+      <b class="shop">{rival.label}</b> " signs nothing."
+    </p>
   }
 }
 
