@@ -115,7 +115,6 @@ li { margin: 0 }
 .shops button[aria-pressed="true"] { background: var(--shop); color: white }
 .ramp ol { display: flex; overflow: hidden; border-radius: 1rem; box-shadow: 0 0 0 1px var(--rule) }
 .ramp li { width: 1.7rem; line-height: 1.5rem; text-align: center; font-weight: 700 }
-.ramp .deep { color: white }
 .surface-key canvas { width: 2.8rem }
 .surface-key b { color: var(--shop) }
 

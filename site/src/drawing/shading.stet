@@ -1,23 +1,23 @@
 // Shows the tallest cake that each shop can deliver to each address.
 import browser
-import ../rules/carts { most_tiers }
 import ../rules/quotes { Survey }
 import ../rules/reach { Limit, Reach }
 import ../rules/town { Address, Shop }
 import ./geometry { Point, limit_position, plot_of, position }
 import ./shapes { Pen, blob, cream, disc, figure, ink, outline }
 
-// Each shop's shades run from plain sponge, for one tier, to its own icing, for seven.
+// Each shop's shades run from plain sponge, for one tier, to its own icing, for seven. The tall
+// ones cover the map late in a season, so they're dusty, and differ by hue as well as by depth.
 const raspberry: List<Literal> = [
-  "#f7f3e4", "#fbe6c8", "#fcd0ab", "#fab3a5", "#f796a5", "#ea739c", "#cb4483",
+  "#f7f3e4", "#fbe6c8", "#fcd0ab", "#fab3a5", "#e3b5ca", "#e19cae", "#bd9dbe",
 ]
 
 const blueberry: List<Literal> = [
-  "#f7f3e4", "#e2eedd", "#bbe0e0", "#9dcfe6", "#80b8e6", "#649ade", "#4575c8",
+  "#f7f3e4", "#e2eedd", "#bbe0e0", "#9dcfe6", "#adbbe4", "#7db7de", "#8fa4c8",
 ]
 
 const violet: List<Literal> = [
-  "#f7f3e4", "#f0e3e6", "#e0cbec", "#d0b3ea", "#bd9ae4", "#a77fd9", "#875ac4",
+  "#f7f3e4", "#f0e3e6", "#e0cbec", "#d0b3ea", "#afbbe0", "#b4a3dd", "#9ea0c1",
 ]
 
 pub fn shade(shop: Shop, limit: Limit) -> Literal {
@@ -76,7 +76,7 @@ pub fn draw_limits(pen: Pen, address: Address, survey: Survey, shown: Shop) {
     (radius, size) = if shop == shown { (12.0, 16) } else { (8.5, 12) }
     disc(pen, shade(shop, limit), at.x, at.y, radius)
     outline(pen, color_of(shop), 1.6)
-    figure(pen, if limit == most_tiers { "white" } else { ink }, "{limit}", at.x, at.y, size)
+    figure(pen, ink, "{limit}", at.x, at.y, size)
   }
 }
 

@@ -1,4 +1,5 @@
 // These read the painted map at every address, and compare it with the limits, which are proved.
+import colors as color_math
 import math { tau }
 import test_tabs { BrowserTab, css }
 import ../helpers { colors, middle_of, open_game, pave }
@@ -19,9 +20,9 @@ fn reach_after(moves: List<Move>, shop: Shop) -> Reach {
 // The shades for one tier up to seven.
 fn key_of(shop: Shop) -> List<Text> {
   match shop {
-    :you => ["#f7f3e4", "#fbe6c8", "#fcd0ab", "#fab3a5", "#f796a5", "#ea739c", "#cb4483"]
-    :bruno => ["#f7f3e4", "#e2eedd", "#bbe0e0", "#9dcfe6", "#80b8e6", "#649ade", "#4575c8"]
-    :odile => ["#f7f3e4", "#f0e3e6", "#e0cbec", "#d0b3ea", "#bd9ae4", "#a77fd9", "#875ac4"]
+    :you => ["#f7f3e4", "#fbe6c8", "#fcd0ab", "#fab3a5", "#e3b5ca", "#e19cae", "#bd9dbe"]
+    :bruno => ["#f7f3e4", "#e2eedd", "#bbe0e0", "#9dcfe6", "#adbbe4", "#7db7de", "#8fa4c8"]
+    :odile => ["#f7f3e4", "#f0e3e6", "#e0cbec", "#d0b3ea", "#afbbe0", "#b4a3dd", "#9ea0c1"]
   }
 }
 
@@ -114,4 +115,19 @@ test "a marked street doesn't cover the digit at its end" {
   tab.type("Street", "Sandal Path (brick)")
   expect colors(tab, "#marks", [middle_of("Sandal Path")]) == ["#ff8a3d"]
   expect colors(tab, "#marks", across_digit(:odile, :cloister)).count(seen => seen != "clear") == 0
+}
+
+// In Oklab, equal distances look about equally different, and 0.02 can just be seen.
+fn oklab(shop: Shop, limit: Limit) -> (F64, F64, F64) {
+  (color_math.parse(shade(shop, limit)) else panic("a shade is a color")).to_oklab()
+}
+
+test "each tall shade is soft, deeper than the one below, and well apart from all six others" {
+  (shop, tall) = (each(Shop.all), each(5..=7))
+  (lightness, a, b) = oklab(shop, tall)
+  expect a.hypot(b) < 0.09 and 0.7 < lightness < oklab(shop, tall - 1).0
+  for limit in 1..=7 {
+    other = oklab(shop, limit)
+    expect limit == tall or (lightness - other.0).hypot((a - other.1).hypot(b - other.2)) > 0.05
+  }
 }

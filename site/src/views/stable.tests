@@ -17,7 +17,7 @@ test "a steadier driver makes seven tiers possible, and takes a cut" {
     tab.click(step)
   }
 
-  expect tab.is_visible("Paved 7 tiers") and ground(tab, :fish_hall) == "#cb4483"
+  expect tab.is_visible("Paved 7 tiers") and ground(tab, :fish_hall) == "#bd9dbe"
   expect tab.is_disabled("Hire for £3,000")
   tab.click("Weddings")
   tab.click(css(".weddings li:first-child .heading"))

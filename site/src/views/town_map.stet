@@ -144,9 +144,7 @@ view ShadingKey() {
       <span>"Tallest cake, in tiers"</span>
       <ol>
         for limit in 1..=most_tiers {
-          <li class.deep={limit == most_tiers} style.background-color={shade(@shown, limit)}>
-            "{limit}"
-          </li>
+          <li style.background-color={shade(@shown, limit)}>"{limit}"</li>
         }
       </ol>
     </div>
