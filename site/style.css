@@ -330,6 +330,7 @@ li { margin: 0 }
 dialog { background: var(--cream); color: var(--ink) }
 .help { width: 36rem }
 .help h2, .new-game h2 { font: 700 1.7rem var(--font-heading) }
+.help h2:focus { outline: none }
 .help dl { display: block; margin-bottom: 1rem }
 .help dt { margin-top: 0.7rem; color: var(--raspberry); font: 700 1.15rem var(--font-heading) }
 .new-game { width: 28rem }

@@ -1,6 +1,7 @@
 import test_tabs { css }
 import ./drawing/geometry { position }
 import ./helpers { color, ground, open_game, purse, wedding_of }
+import ./rules/game { Kind }
 
 with test_tabs
 
@@ -31,8 +32,17 @@ test "the help opens and closes" {
   tab = open_game()
   tab.click("How to play")
   expect tab.is_visible("The roughest street sets the limit")
+  expect tab.is_visible("In a cutthroat season, rivals sign first")
+    and tab.is_visible("Plan by the diary")
   tab.press("escape")
   expect not tab.is_visible("The roughest street sets the limit")
+}
+
+test "the help opens at its top in a window that's too short for it" {
+  tab = open_game()
+  tab.resize(360, 600)
+  tab.click("How to play")
+  expect tab.bounding_box(css(".help h2")).y > 0.0
 }
 
 test "a new game is only started after asking, even while the carts are out" {
@@ -44,7 +54,7 @@ test "a new game is only started after asking, even while the carts are out" {
 }
 
 test "every tab of the desk fits a phone" {
-  tab = open_game()
+  tab = open_game(kind: each(Kind.all))
   tab.resize(360, 740)
   for step in [
     wedding_of("Olive & Elio"), "Diary", wedding_of("Mabel & Tess"), "Paving", "Cart", "Rivals",
@@ -56,7 +66,7 @@ test "every tab of the desk fits a phone" {
 
 test "random clicking never breaks the page" {
   set_time_limit(120s)
-  tab = open_game()
+  tab = open_game(kind: each(Kind.all))
   tab.set_frame_rate(2)
   tab.run_random_steps(80)
 }

@@ -1,12 +1,14 @@
 import widgets/dialog
 import ../rules/bakeries { cakes_a_week }
 import ../rules/deliveries { tipping_minutes }
+import ../rules/rivals { reserve }
 import ../rules/weddings { grand_fee, last_week }
 import ./words { pounds }
 
 pub view Help(on.close) {
   <dialog.Dialog class="help" aria-label="How to play" on.close={on.close()}>
-    <h2>"How to play"</h2>
+    // With the focus on its button, a help that has to scroll would open at its end.
+    <h2 tabindex="-1" autofocus>"How to play"</h2>
     <p>
       "You have {last_week} weeks to take more money than Bruno or Odile. "
       "Spending doesn’t count against you."
@@ -27,6 +29,19 @@ pub view Help(on.close) {
       <dd>
         "Click a street to see what paving it would open up. Rivals chip in only if it extends their "
         "own reach. Springs and drivers cost more, but add a tier everywhere, for you alone."
+      </dd>
+      <dt>"In a cutthroat season, rivals sign first"</dt>
+      <dd>
+        "Choose one under New game. From week 2, each rival signs the richest wedding where their cake "
+        "beats yours, by being taller, or as tall and quicker. A dead heat is yours. The one who has "
+        "taken less goes first, and they’ll pave to get there if that leaves them {pounds(reserve)}. "
+        "You can’t book a signed wedding, whatever you improve. Nobody signs the Countess."
+      </dd>
+      <dt>"Plan by the diary"</dt>
+      <dd>
+        "The diary shows next week’s weddings, and the tallest cake that you could bring today. In a "
+        "cutthroat season it also says who would sign what if you delivered now. Paving can win a "
+        "wedding back or hand one over, so you’re told the signings before you pay."
       </dd>
       <dt>"Get ready for the Countess"</dt>
       <dd>
