@@ -111,6 +111,21 @@ test "every button announces what it shows, on every screen of the last week" {
   }
 }
 
+test "every button announces what it shows, among signed weddings and in the diary" {
+  set_time_limit(3m)
+  tab = open_game(moves: [:end_week], kind: :cutthroat)
+  for step in [
+    wedding_of("Ada & Edith"),
+    "Diary",
+    css(".weddings li:first-child .heading"),
+    "Paving",
+    css(".suggestions li:first-child button"),
+  ] {
+    tab.click(step)
+    expect_all_announced(tab)
+  }
+}
+
 test "every button announces what it shows, whatever is pressed on the desk" {
   set_time_limit(3m)
   seed = each(1..=3)
