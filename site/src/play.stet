@@ -78,6 +78,9 @@ pub fn end_week() {
   claim record.calls.size == Game.end_week.calls.size
   claim before record(recorded) { recorded == :end_week }
 
+  // The rivals sign just what the diary showed.
+  tested claim old @latest.is_over or @saturday?.report.signings == old @next_signings
+
   if @latest.is_over { return }
   town = copy @latest
   @saturday = Saturday { town, report: @latest.end_week() }

@@ -1,5 +1,5 @@
 // What the player can know of next week. Nothing here changes the game.
-import ./game { Game, can_pave }
+import ./game { Game, can_pave, is_paved_as_billed }
 import ./signings { Signing }
 import ./weddings { Wedding, announce, last_week }
 
@@ -10,6 +10,11 @@ pub fn weddings_ahead(game: Game) -> List<Wedding> {
 // What the rivals would sign if the week ended now. It ends the week in a copy of the game, so the
 // diary has no rules of its own to get wrong.
 pub fn signings_ahead(game: Game) -> List<Signing> {
+  claim Game.end_week.calls.size == Int(game.kind == :cutthroat and game.week < 12)
+  claim before Game.end_week(ended) { identical(ended, game) }
+  claim every Game.end_week(_) returned report { result == report.signings }
+  claim Game.end_week.calls.size > 0 or result == []
+
   if not game.has_signings_ahead() { return [] }
   var rehearsal = copy game
   rehearsal.end_week().signings
@@ -18,6 +23,9 @@ pub fn signings_ahead(game: Game) -> List<Signing> {
 // The same, once the player had paved this street. It's none if they couldn't.
 pub fn signings_after_paving(game: Game, id: Int) -> List<Signing>? {
   claim (result is not none) == can_pave(game, id)
+  claim signings_ahead.calls.size == Int(result is not none)
+  claim before signings_ahead(paved) { is_paved_as_billed(paved, game, id) }
+  claim every signings_ahead(_) returned signings { result == signings }
 
   var rehearsal = copy game
   if not rehearsal.pave(id) { return none }

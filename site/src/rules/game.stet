@@ -49,7 +49,7 @@ pub type Game {
   claim can_honor(@weddings, @streets, @you)
   // The same goes for a cake that a rival has signed for.
   claim every wedding in @weddings { is_sound_contract(wedding, @streets, @bruno, @odile) }
-  claim every shop: Shop { contracts_of(shop, @weddings) <= 1 }
+  claim contracts_of(:bruno, @weddings) <= 1 and contracts_of(:odile, @weddings) <= 1
   claim @kind == :cutthroat or every wedding in @weddings { wedding.contract is none }
   // This covers any kind of move that's added later, too.
   claim every method { takes_nothing_away(self, old self) }
@@ -275,19 +275,33 @@ pub fn Game.deliveries(self) -> List<Delivery> {
   // Signed weddings come before the rest, so that each has its place in its rival's oven.
   richest_first =
     @weddings.sorted_by(wedding => (wedding.contract is none, -survey.worth_to_rivals(wedding)))
+  prove every at in 1..richest_first.size {
+    richest_first[at].contract is none or richest_first[at - 1].contract is not none
+  }
+
+  prove contracts_of(:bruno, richest_first) <= 1 and contracts_of(:odile, richest_first) <= 1
   var deliveries = List<Delivery>()
   for at, wedding in richest_first {
     invariant every done in richest_first[..at] { is_kept(done, deliveries) }
     invariant are_all_wanted(deliveries, @weddings)
     invariant cakes_from(:you, deliveries)
       == richest_first[..at].count(done => done.booking is not none)
+    invariant if at < richest_first.size and richest_first[at].contract is not none {
+      every shop: Shop {
+        cakes_from(shop, deliveries) == contracts_of(shop, richest_first[..at])
+      }
+    }
+
     invariant every made in deliveries {
       every later in at..richest_first.size { richest_first[later].venue != made.wedding.venue }
     }
 
+    prove @weddings.has(wedding)
     if wedding.booking is some(booking) {
+      prove cakes_from(:you, deliveries) <= 1
       deliveries.push(deliver(@streets, @you, wedding, booking))
     } else if wedding.contract is some(contract) {
+      prove cakes_from(contract.rival, deliveries) <= 1
       agreed = Booking { tiers: contract.tiers, fee: contract.fee }
       deliveries.push(deliver(@streets, @bakery(contract.rival), wedding, agreed))
     } else if rival_delivery(@streets, @bruno, @odile, wedding, deliveries) is some(delivery) {
@@ -406,6 +420,9 @@ fn Game.sign(edit self, rival: Shop) -> Signing? {
   signing = try choose_signing(@streets, @bakery(rival), @you, @weddings)
   theirs = signing.theirs
   at = @weddings.find(theirs.wedding) else never
+  spec paved = with_all_paved(@streets, signing.paved)
+  proof still_sound(@weddings, paved, @streets, @bruno, @odile)
+  prove is_possible(paved, @bakery(rival).trip(theirs.tiers, theirs.wedding.venue))
   @weddings[at].contract = Contract { rival, tiers: theirs.tiers, fee: theirs.fee }
   @streets = with_all_paved(@streets, signing.paved)
   if rival == :bruno { @bruno.purse -= signing.bill } else { @odile.purse -= signing.bill }
@@ -509,6 +526,25 @@ proof fn still_honored(weddings: [Wedding], after: [Street], before: [Street], b
   } by {
     if wedding.booking is some(booking) {
       stays_possible(after, before, bakery.trip(booking.tiers, wedding.venue))
+    }
+  }
+}
+
+proof fn still_sound(
+  weddings: [Wedding],
+  after: [Street],
+  before: [Street],
+  bruno: Bakery,
+  odile: Bakery,
+) {
+  require is_as_smooth(after, before)
+  require every wedding in weddings { is_sound_contract(wedding, before, bruno, odile) }
+  claim every wedding in weddings { is_sound_contract(wedding, after, bruno, odile) }
+
+  prove every wedding in weddings { is_sound_contract(wedding, after, bruno, odile) } by {
+    if wedding.contract is some(contract) {
+      stays_possible(after, before, bruno.trip(contract.tiers, wedding.venue))
+      stays_possible(after, before, odile.trip(contract.tiers, wedding.venue))
     }
   }
 }

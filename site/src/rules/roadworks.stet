@@ -4,7 +4,7 @@ import ./paving { paving_price, still_leads, with_all_paved }
 import ./reach { Trip, arrives_whole, is_possible }
 import ./routes {
   Route, Toll, cheapest_routes, is_open, leads, paying_once_is_no_dearer, toll_if_used,
-  toll_paid_once,
+  toll_paid_once, total_toll,
 }
 import ./streets { Street }
 
@@ -22,6 +22,15 @@ pub fn cheapest_cure(streets: [Street], trip: Trip) -> Roadworks? {
 
   claim if result is none and trip.tiers <= trip.cart.carries(:paved) {
     every route: Route { not leads(streets, route, trip.start, trip.end) }
+  }
+
+  // A cake that can already arrive needs no paving, and any other needs some that isn't free.
+  claim if result is some(works) {
+    if is_possible(streets, trip) {
+      works.too_rough == [] and works.price == 0
+    } else {
+      works.price > 0
+    }
   }
 
   tolls = streets.map(street => price_to_smooth(street, trip))
@@ -47,6 +56,18 @@ pub fn cheapest_cure(streets: [Street], trip: Trip) -> Roadworks? {
     id => price_if_chosen(streets, too_rough, id),
   )
 
+  prove every route: Route {
+    if arrives_whole(streets, trip, route) {
+      is_open(tolls, route) and total_toll(tolls, route) == 0
+    }
+  }
+
+  prove if is_possible(streets, trip) { found.cost == 0 }
+  prove if too_rough.first() is some(id) {
+    0 < price_if_chosen(streets, too_rough, id) <= found.cost
+  }
+
+  prove if too_rough == [] { arrives_whole(streets, trip, found.route) }
   Roadworks { route: found.route, too_rough, price: found.cost }
 }
 
