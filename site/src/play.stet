@@ -33,6 +33,10 @@ pub live are_carts_out = @minute < last_minute(@runs)
 // The season that's being played is always one that the browser was asked to save.
 tested claim @saved.found == @history or @first_save.found == @history
 
+// On Saturday the diary is still that of the week that ended, and the rivals sign just what it
+// said.
+tested claim if @saturday is some(day) { day.report.signings == @next_signings }
+
 fn new_town(kind: Kind) -> History { History { seed: Random.below(1_000_000), kind } }
 
 // This runs again if the save is erased while the page is open.
@@ -77,9 +81,6 @@ pub fn end_week() {
   claim Game.end_week.calls.size == Int(not old @latest.is_over)
   claim record.calls.size == Game.end_week.calls.size
   claim before record(recorded) { recorded == :end_week }
-
-  // The rivals sign just what the diary showed.
-  tested claim old @latest.is_over or @saturday?.report.signings == old @next_signings
 
   if @latest.is_over { return }
   town = copy @latest

@@ -301,6 +301,7 @@ pub fn Game.deliveries(self) -> List<Delivery> {
       prove cakes_from(:you, deliveries) <= 1
       deliveries.push(deliver(@streets, @you, wedding, booking))
     } else if wedding.contract is some(contract) {
+      prove contracts_of(contract.rival, richest_first[..at]) <= 1
       prove cakes_from(contract.rival, deliveries) <= 1
       agreed = Booking { tiers: contract.tiers, fee: contract.fee }
       deliveries.push(deliver(@streets, @bakery(contract.rival), wedding, agreed))
