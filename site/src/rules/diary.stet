@@ -22,9 +22,9 @@ pub fn signings_ahead(game: Game) -> List<Signing> {
 
 // The same, once the player had paved this street. It's none if they couldn't.
 pub fn signings_after_paving(game: Game, id: Int) -> List<Signing>? {
-  claim (result is not none) == can_pave(game, id)
+  claim (result is not none) == can_pave(game, id, none)
   claim signings_ahead.calls.size == Int(result is not none)
-  claim before signings_ahead(paved) { is_paved_as_billed(paved, game, id) }
+  claim before signings_ahead(paved) { is_paved_as_billed(paved, game, id, none) }
   claim every signings_ahead(_) returned signings { result == signings }
 
   var rehearsal = copy game

@@ -5,8 +5,8 @@ import ./deliveries {
   Delivery, cakes_from, deliver, earnings_of, is_well_driven, pay_due, rival_delivery,
 }
 import ./paving {
-  extends_reach, is_as_smooth, paving_price, rival_share, stays_possible, with_all_paved,
-  with_paved,
+  extends_reach, gains, half_price, is_as_smooth, paving_price, rival_share, stays_possible,
+  with_all_paved, with_paved,
 }
 import ./quotes { Survey }
 import ./reach { is_possible }
@@ -34,7 +34,11 @@ pub type Game {
   pub readonly you: Bakery = Bakery { shop: :you, purse: starting_purse },
   pub readonly bruno: Bakery = Bakery { shop: :bruno, purse: starting_purse },
   pub readonly odile: Bakery = Bakery { shop: :odile, purse: starting_purse },
+
+  // The rivals who still owe the player a favor.
+  pub readonly debtors: List<Shop> = [:bruno, :odile],
 }
+  claim not @debtors.has(:you)
   claim @you.shop == :you and @bruno.shop == :bruno and @odile.shop == :odile
   claim @weddings.count(wedding => wedding.booking is not none) <= cakes_a_week
   claim have_own_venues(@weddings)
@@ -53,6 +57,10 @@ pub type Game {
   claim @kind == :cutthroat or every wedding in @weddings { wedding.contract is none }
   // This covers any kind of move that's added later, too.
   claim every method { takes_nothing_away(self, old self) }
+  // A favor that's been used never comes back.
+  claim every method {
+    every rival in @debtors { (old @debtors).has(rival) }
+  }
 
 // No street gets rougher, no cart gets worse, and nobody's takings fall.
 pub spec fn takes_nothing_away(after: Game, before: Game) -> Bool {
@@ -92,6 +100,8 @@ pub spec fn contracts_of(shop: Shop, weddings: [Wedding]) -> Int {
 }
 
 pub fn Game.new(seed: Int, kind: Kind = :friendly) -> Game {
+  claim result.debtors.has(:bruno) and result.debtors.has(:odile)
+
   Game { seed, kind, streets: lay_streets(seed), weddings: announce(seed, 1) }
 }
 
@@ -193,21 +203,59 @@ pub spec fn differs_in_one_booking(after: Game, before: Game, venue: Address) ->
     }
 }
 
+pub type Refusal = owes_nothing | gains_nothing | too_dear
+
+// Why this rival won't go halves on the street. It's none if they will.
+pub fn Game.refusal(self, id: Int, rival: Shop) -> Refusal? {
+  require 0 <= id < @streets.size
+  claim (result is none) == would_go_halves(self, id, rival)
+  claim if result == :owes_nothing { not @debtors.has(rival) }
+  claim if result == :gains_nothing { not extends_reach(@streets, id, @bakery(rival)) }
+  claim if result == :too_dear { @bakery(rival).purse < half_price(@streets[id]) }
+
+  if not @debtors.has(rival) { return :owes_nothing }
+
+  // Not even a favor makes a rival pay for paving that's no use to them.
+  if gains(@streets, id, @bakery(rival)).is_empty() { return :gains_nothing }
+  if @bakery(rival).purse < half_price(@streets[id]) { return :too_dear }
+  none
+}
+
+pub spec fn would_go_halves(game: Game, id: Int, rival: Shop) -> Bool {
+  game.streets.get(id) is some(street)
+    and game.debtors.has(rival)
+    and extends_reach(game.streets, id, game.bakery(rival))
+    and paving_price(street) / 2 <= game.bakery(rival).purse
+}
+
+// The street is a real one, and its terms are the usual ones or have been agreed to.
+pub spec fn are_open_terms(game: Game, id: Int, partner: Shop?) -> Bool {
+  0 <= id < game.streets.size and if partner is some(rival) { would_go_halves(game, id, rival) }
+}
+
 pub data Bill { you: Pounds, bruno: Pounds, odile: Pounds }
 
-pub fn Game.bill(self, id: Int) -> Bill {
+// The partner is the rival who goes halves. With none, the bill is on the usual terms.
+pub fn Game.bill(self, id: Int, partner: Shop? = none) -> Bill {
   require 0 <= id < @streets.size
+  require if partner is some(rival) { @refusal(id, rival) is none }
   claim result.you + result.bruno + result.odile == paving_price(@streets[id])
   claim if result.bruno > 0 { extends_reach(@streets, id, @bruno) }
   claim if result.odile > 0 { extends_reach(@streets, id, @odile) }
-  claim result.bruno == rival_share(@streets, id, @bruno)
-  claim result.odile == rival_share(@streets, id, @odile)
+  claim result.bruno <= @bruno.purse and result.odile <= @odile.purse
+  spec half = paving_price(@streets[id]) / 2
+  claim result.bruno == if partner == :bruno { half } else { rival_share(@streets, id, @bruno) }
+  claim result.odile == if partner == :odile { half } else { rival_share(@streets, id, @odile) }
 
-  (bruno, odile) = (rival_share(@streets, id, @bruno), rival_share(@streets, id, @odile))
+  (bruno, odile) = (@part_of(@bruno, id, partner), @part_of(@odile, id, partner))
   Bill { you: paving_price(@streets[id]) - bruno - odile, bruno, odile }
 }
 
-pub fn Game.pave(edit self, id: Int) -> Bool {
+fn Game.part_of(self, rival: Bakery, id: Int, partner: Shop?) -> Pounds {
+  if partner == rival.shop { half_price(@streets[id]) } else { rival_share(@streets, id, rival) }
+}
+
+pub fn Game.pave(edit self, id: Int, partner: Shop? = none) -> Bool {
   claim result or identical(self, old self)
   claim @weddings == old @weddings
   claim if @bruno.purse != old @bruno.purse { extends_reach(old @streets, id, old @bruno) }
@@ -218,11 +266,12 @@ pub fn Game.pave(edit self, id: Int) -> Bool {
         == old (@you.purse + @bruno.purse + @odile.purse)
   }
 
-  claim result == can_pave(old self, id)
-  claim if result { is_paved_as_billed(self, old self, id) }
+  claim result == can_pave(old self, id, partner)
+  claim if result { is_paved_as_billed(self, old self, id, partner) }
 
   if not 0 <= id < @streets.size or @streets[id].surface == :paved { return false }
-  bill = @bill(id)
+  if partner is some(rival) and @refusal(id, rival) is not none { return false }
+  bill = @bill(id, partner: partner)
   if bill.you > @you.purse { return false }
 
   proof still_honored(@weddings, with_paved(@streets, id), @streets, @you)
@@ -230,24 +279,30 @@ pub fn Game.pave(edit self, id: Int) -> Bool {
   @bruno.purse -= bill.bruno
   @odile.purse -= bill.odile
   @streets = with_paved(@streets, id)
+  @debtors.retain(rival => rival != partner)
   true
 }
 
-pub spec fn can_pave(game: Game, id: Int) -> Bool {
-  game.streets.get(id) is some(street)
-    and street.surface != :paved
-    and game.bill(id).you <= game.you.purse
+pub spec fn can_pave(game: Game, id: Int, partner: Shop?) -> Bool {
+  are_open_terms(game, id, partner)
+    and game.streets[id].surface != :paved
+    and game.bill(id, partner: partner).you <= game.you.purse
 }
 
-// The street is paved, each shop pays its part of the bill, and nothing else changes.
-pub spec fn is_paved_as_billed(after: Game, before: Game, id: Int) -> Bool {
+// The street is paved, each shop pays its part of the bill, any partner's favor is used, and
+// nothing else changes.
+pub spec fn is_paved_as_billed(after: Game, before: Game, id: Int, partner: Shop?) -> Bool {
+  if not are_open_terms(before, id, partner) { return false }
   (streets, you, bruno, odile) = (after.streets, after.you, after.bruno, after.odile)
-  identical(after, Game { ..before, streets, you, bruno, odile })
-    and 0 <= id < before.streets.size
+  bill = before.bill(id, partner: partner)
+  identical(after, Game { ..before, streets, you, bruno, odile, debtors: after.debtors })
     and streets == with_paved(before.streets, id)
-    and has_paid(you, before.you, before.bill(id).you)
-    and has_paid(bruno, before.bruno, before.bill(id).bruno)
-    and has_paid(odile, before.odile, before.bill(id).odile)
+    and has_paid(you, before.you, bill.you)
+    and has_paid(bruno, before.bruno, bill.bruno)
+    and has_paid(odile, before.odile, bill.odile)
+    and every shop: Shop {
+      after.debtors.has(shop) == (before.debtors.has(shop) and shop != partner)
+    }
 }
 
 pub fn Game.buy(edit self, upgrade: Upgrade) -> Bool {
@@ -499,6 +554,7 @@ pub spec fn investment_of(shop: Shop, report: Report) -> Investment? {
 pub spec fn is_a_week_later(after: Game, before: Game) -> Bool {
   after.seed == before.seed
     and after.kind == before.kind
+    and after.debtors == before.debtors
     and after.week == min(before.week + 1, 12)
     and after.is_over == (before.is_over or before.week == 12)
     and every wedding in after.weddings { wedding.booking is none }

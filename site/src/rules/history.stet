@@ -40,7 +40,7 @@ pub spec fn is_allowed(game: Game, move: Move) -> Bool {
   not game.is_over and match move {
     :book(venue, tiers) => can_book(game, venue, tiers)
     :cancel(venue) => can_cancel(game, venue)
-    :pave(id) => can_pave(game, id)
+    :pave(id) => can_pave(game, id, none)
     :buy(upgrade) => can_afford(game.you, upgrade)
     :end_week => true
   }
@@ -50,7 +50,7 @@ pub spec fn follows_from(after: Game, before: Game, move: Move) -> Bool {
   match move {
     :book(venue, tiers) => is_booked_as_quoted(after, before, venue, tiers)
     :cancel(venue) => is_canceled(after, before, venue)
-    :pave(id) => is_paved_as_billed(after, before, id)
+    :pave(id) => is_paved_as_billed(after, before, id, none)
     :buy(upgrade) => is_upgraded(after, before, upgrade)
     :end_week => is_a_week_later(after, before) and any report: Report {
       are_the_weeks_cakes(report.deliveries, before) and is_all_as_reported(after, before, report)

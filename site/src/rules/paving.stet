@@ -84,6 +84,13 @@ pub fn rival_share(streets: [Street], id: Int, rival: Bakery) -> Pounds {
   min(worth, min(paving_price(streets[id]) / 3, rival.purse))
 }
 
+// What a rival who goes halves pays, in place of that share.
+pub fn half_price(street: Street) -> Pounds {
+  claim 2 * result <= paving_price(street) <= 2 * result + 1
+
+  paving_price(street) / 2
+}
+
 // These are the same streets, and none has become rougher.
 pub spec fn is_as_smooth(after: [Street], before: [Street]) -> Bool {
   after.size == before.size and every id in 0..before.size {
