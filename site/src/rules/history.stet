@@ -8,9 +8,15 @@ import ./game {
   is_booked_as_quoted, is_canceled, is_paved_as_billed, is_all_as_reported, is_upgraded,
   takes_nothing_away,
 }
-import ./town { Address }
+import ./town { Address, Shop }
 
-pub type Move = book(Address, Tiers) | cancel(Address) | pave(Int) | buy(Upgrade) | end_week
+pub type Move =
+  | book(Address, Tiers)
+  | cancel(Address)
+  | pave(Int)
+  | buy(Upgrade)
+  | end_week
+  | go_halves(Int, Shop)
 
 // A save from before there were two kinds of season is of a friendly one.
 pub data History { seed: Int, kind: Kind = :friendly, moves: List<Move> = [] }
@@ -23,11 +29,19 @@ pub fn make_move(edit game: Game, move: Move) -> Bool {
   claim takes_nothing_away(game, old game)
   claim terminates
 
+  // Going halves uses up a favor, and none ever comes back, so a rival does it once at most.
+  claim if result and move is :go_halves(_, rival) { (old game).debtors.has(rival) }
+  claim every shop: Shop {
+    is_used = result and move is :go_halves(_, partner) and partner == shop
+    game.debtors.has(shop) == ((old game).debtors.has(shop) and not is_used)
+  }
+
   if game.is_over { return false }
   match move {
     :book(venue, tiers) => game.book(venue, tiers)
     :cancel(venue) => game.cancel(venue)
     :pave(id) => game.pave(id)
+    :go_halves(id, rival) => game.pave(id, partner: rival)
     :buy(upgrade) => game.buy(upgrade)
     :end_week => {
       _ = game.end_week()
@@ -41,6 +55,7 @@ pub spec fn is_allowed(game: Game, move: Move) -> Bool {
     :book(venue, tiers) => can_book(game, venue, tiers)
     :cancel(venue) => can_cancel(game, venue)
     :pave(id) => can_pave(game, id, none)
+    :go_halves(id, rival) => can_pave(game, id, rival)
     :buy(upgrade) => can_afford(game.you, upgrade)
     :end_week => true
   }
@@ -51,6 +66,7 @@ pub spec fn follows_from(after: Game, before: Game, move: Move) -> Bool {
     :book(venue, tiers) => is_booked_as_quoted(after, before, venue, tiers)
     :cancel(venue) => is_canceled(after, before, venue)
     :pave(id) => is_paved_as_billed(after, before, id, none)
+    :go_halves(id, rival) => is_paved_as_billed(after, before, id, rival)
     :buy(upgrade) => is_upgraded(after, before, upgrade)
     :end_week => is_a_week_later(after, before) and any report: Report {
       are_the_weeks_cakes(report.deliveries, before) and is_all_as_reported(after, before, report)

@@ -84,6 +84,7 @@ fn make_on_page(tab: BrowserTab, move: Move) {
     :buy(upgrade) => ["Cart", css(".sheet.{upgrade.name} button")]
     :end_week => ["Deliver!", "Skip ahead", css(".desk footer .primary")]
     :cancel(_) => panic("this season cancels nothing")
+    :go_halves(_, _) => panic("this season calls in no favors")
   }
 
   for step in steps { tab.click(step) }
