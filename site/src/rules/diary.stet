@@ -1,6 +1,7 @@
 // What the player can know of next week. Nothing here changes the game.
 import ./game { Game, can_pave, is_paved_as_billed }
 import ./signings { Signing }
+import ./town { Shop }
 import ./weddings { Wedding, announce, last_week }
 
 pub fn weddings_ahead(game: Game) -> List<Wedding> {
@@ -20,14 +21,15 @@ pub fn signings_ahead(game: Game) -> List<Signing> {
   rehearsal.end_week().signings
 }
 
-// The same, once the player had paved this street. It's none if they couldn't.
-pub fn signings_after_paving(game: Game, id: Int) -> List<Signing>? {
-  claim (result is not none) == can_pave(game, id, none)
+// The same, once the player had paved this street, going halves with any partner. It's none if
+// they couldn't.
+pub fn signings_after_paving(game: Game, id: Int, partner: Shop? = none) -> List<Signing>? {
+  claim (result is not none) == can_pave(game, id, partner)
   claim signings_ahead.calls.size == Int(result is not none)
-  claim before signings_ahead(paved) { is_paved_as_billed(paved, game, id, none) }
+  claim before signings_ahead(paved) { is_paved_as_billed(paved, game, id, partner) }
   claim every signings_ahead(_) returned signings { result == signings }
 
   var rehearsal = copy game
-  if not rehearsal.pave(id) { return none }
+  if not rehearsal.pave(id, partner: partner) { return none }
   signings_ahead(rehearsal)
 }

@@ -24,3 +24,39 @@ test "whatever the player does, the next week opens just as the diary last said"
       == weddings.map(wedding => signer_at(wedding.venue, signings))
   }
 }
+
+test "the signings that are told for going halves are those that follow" {
+  set_time_limit(3m)
+  seed = each(1..=20)
+  var game = Game(seed, kind: :cutthroat), rng = random.new(seed)
+
+  // The player earns as they go, and tries a few streets each week until a rival agrees.
+  while not game.is_over and not game.debtors.is_empty() {
+    for wedding in copy game.weddings {
+      _ = game.book(wedding.venue, Tiers.of(game.survey().offer(:you, wedding)) else continue)
+    }
+
+    var told: List<Signing>? = none
+    for _ in 0..6 {
+      (street, rival) = (rng.below(game.streets.size), Shop.all[rng.between(1, 2)])
+      told = signings_after_paving(game, street, partner: rival)
+      expect game.pave(street, partner: rival) == (told is not none)
+      if told is not none { break }
+    }
+
+    signings = game.end_week().signings
+    expect told is none or told == signings
+  }
+
+  expect game.debtors.size < 2
+}
+
+test "going halves can leave a rival too poor for the wedding that they would have signed" {
+  game = Game(2, kind: :cutthroat)
+  almond = game.streets.find_where(street => street.name == "Almond Street")
+    else panic("there's no such street")
+  usual = signings_after_paving(game, almond) else panic("the player can afford it")
+  halves = signings_after_paving(game, almond, partner: :odile) else panic("Odile agrees")
+  expect usual.map(signing => signing.theirs.wedding.couple) == ["Mabel & Tess", "Lena & Otto"]
+  expect halves.map(signing => signing.theirs.wedding.couple) == ["Ada & Edith", "Lena & Otto"]
+}
