@@ -269,6 +269,21 @@ li { margin: 0 }
   border-top: 1px dashed var(--rule);
 }
 .bill span { display: grid }
+.favors { color: var(--soft-ink); font-weight: 700 }
+.terms { display: flex; gap: 3px }
+.terms button {
+  flex: 1;
+  min-width: 0;
+  padding: 0.3rem 0.5rem;
+  border: 1px solid #cdb592;
+  background: white;
+  font-size: 0.78rem;
+  line-height: 1.25;
+  white-space: normal;
+}
+.terms [aria-pressed="true"] { border-color: var(--ink); background: var(--gold); color: var(--ink) }
+.reply { padding: 0.4rem 0.6rem; border-radius: 8px; background: #f1f7e6; font-size: 0.82rem }
+.reply.refused { background: #fbe6c8 }
 
 /* Saturday */
 

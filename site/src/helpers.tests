@@ -37,6 +37,15 @@ pub fn heart(tab: BrowserTab, venue: Address) -> Text {
 
 pub fn purse(tab: BrowserTab) -> Text { tab.texts(css(".purse dd")).join("") }
 
+// Bruno's and Odile's, from the Rivals tab.
+pub fn purses(tab: BrowserTab) -> List<Text> {
+  tab.click("Rivals")
+  ["bruno", "odile"].map(name => {
+    shown = tab.texts(css(".standings .shop-{name} small")).join("")
+    shown.cut_last(',').1?.trim() else panic("there's no purse")
+  })
+}
+
 // A wedding's button and a height's are found by what they show, since their names have fees in
 // them.
 pub fn wedding_of(couple: Str) -> Text { css(".heading", showing: couple) }

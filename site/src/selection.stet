@@ -2,7 +2,7 @@
 import ./play
 import ./rules/advice { Advice, advise }
 import ./rules/carts { Tiers }
-import ./rules/town { Address }
+import ./rules/town { Address, Shop }
 
 pub table Tab | label: Str {
   weddings    | "Weddings"
@@ -15,6 +15,9 @@ pub table Tab | label: Str {
 pub var tab = Tab.weddings
 pub var street: Int? = none
 pub var venue: Address? = none
+
+// The rival who's been asked to go halves on the chosen street, whatever they answered.
+pub var asked: Shop? = none
 
 // Whether the map and the open wedding are next week's. It follows the list that was last opened,
 // so next week's stay in view while the player paves for them.
@@ -55,8 +58,11 @@ pub fn open(chosen: Tab) {
 
 pub fn choose_street(id: Int?) {
   @tab = :paving
+  if id != @street { @asked = none }
   @street = id
 }
+
+pub fn ask(rival: Shop?) { @asked = rival }
 
 // Paving is usually done for the sake of the open wedding, whose cake may now be taller.
 pub fn return_to_wedding() {

@@ -4,9 +4,12 @@ import ../play
 import ../rules/paving { gains, paving_price }
 import ../rules/advice { best_streets }
 import ../rules/diary { signings_after_paving }
+import ../rules/game { Refusal }
+import ../rules/history { Move }
 import ../rules/signings { Signing }
 import ../rules/town { Shop }
 import ../selection
+import ./favors { FavorsOwed, Reply, TermsChooser }
 import ./signing_forecast { SigningForecast }
 import ./words { pounds, tier_count }
 
@@ -28,6 +31,7 @@ pub view PavingOffice() {
         <option value="{id}">"{street.name} ({street.surface.name})"</option>
       }
     </select>
+    <FavorsOwed/>
     if selection.street is some(id) { <StreetCard id={id}/> } else { <Suggestions/> }
   </div>
 }
@@ -37,7 +41,7 @@ view Suggestions() {
 
   <p>
     "Paving is permanent, and anyone may drive on it. "
-    "A rival who gains by it will pay up to a third of the bill."
+    "A rival who gains by it will pay up to a third of the bill, or half as a favor."
   </p>
   <h2>"The surveyor suggests"</h2>
   if @best.is_empty() { <p>"No one street would extend your reach just now."</p> }
@@ -79,10 +83,17 @@ view StreetCard(id: Int) {
 }
 
 view Estimate(id: Int) {
-  live bill = play.game.bill(id)
+  live refusal: Refusal? = if selection.asked is some(rival) {
+    play.game.refusal(id, rival)
+  } else {
+    none
+  }
+
+  live partner: Shop? = if @refusal is none { selection.asked } else { none }
+  live bill = play.game.bill(id, partner: @partner)
   live shortfall = @bill.you - play.game.you.purse
   live signings: List<Signing>? = if play.game.has_signings_ahead() {
-    signings_after_paving(play.game, id)
+    signings_after_paving(play.game, id, partner: @partner)
   } else {
     none
   }
@@ -93,12 +104,14 @@ view Estimate(id: Int) {
     <Share id={id} shop={:odile} amount={@bill.odile}/>
     <Share id={id} shop={:you} amount={@bill.you}/>
   </ul>
+  if not play.game.debtors.is_empty() { <TermsChooser/> }
+  if selection.asked is some(rival) { <Reply id={id} rival={rival} refusal={@refusal}/> }
   if @signings is some(signings) { <SigningForecast signings={signings} is_after_paving/> }
   <button
     class="primary"
     aria-describedby={if @signings is none { none } else { "forecast" }}
     disabled={@shortfall > 0}
-    on.click={order_paving(id)}
+    on.click={order_paving(id, @partner)}
   >
     "Pave it for {pounds(@bill.you)}"
   </button>
@@ -122,8 +135,10 @@ fn gain_words(venues: Int) -> Text {
   }
 }
 
-fn order_paving(id: Int) {
-  if not play.make(:pave(id)) { return }
-  toasts.show("{play.game.streets[id].name} is paved.", kind: :success, duration: 3s)
+fn order_paving(id: Int, partner: Shop?) {
+  move: Move = if partner is some(rival) { :go_halves(id, rival) } else { :pave(id) }
+  if not play.make(move) { return }
+  favor = partner.map(rival => " {rival.label}’s favor is used.") else ""
+  toasts.show("{play.game.streets[id].name} is paved.{favor}", kind: :success, duration: 3s)
   selection.return_to_wedding()
 }

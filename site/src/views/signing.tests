@@ -1,16 +1,8 @@
 // What the page shows of the rivals' signings, on Saturday and in the week after.
 import test_tabs { BrowserTab, css, open_blank_tab }
-import ../helpers { color, heart, middle_of, open_game, pave, skip_to_report, wedding_of }
+import ../helpers { color, heart, middle_of, open_game, pave, purses, skip_to_report, wedding_of }
 
 with test_tabs
-
-fn purses(tab: BrowserTab) -> List<Text> {
-  tab.click("Rivals")
-  ["bruno", "odile"].map(name => {
-    shown = tab.texts(css(".standings .shop-{name} small")).join("")
-    shown.cut_last(',').1?.trim() else panic("there's no purse")
-  })
-}
 
 test "Saturday tells who signed what, a reload keeps it, and the cakes arrive as signed" {
   set_time_limit(2m)

@@ -1,0 +1,160 @@
+// Going halves on a street, through the page.
+import test_tabs { BrowserTab, css, open_blank_tab }
+import ../helpers { open_game, purse, purses, skip_to_report }
+
+with test_tabs
+
+const ask_bruno = "Ask Bruno to go halves"
+const ask_odile = "Ask Odile to go halves"
+const both_owe = "Bruno and Odile each owe you a favor."
+const nobody_owes = "Nobody owes you a favor now."
+
+fn choose(tab: BrowserTab, street: Str) {
+  tab.click("Paving")
+  listed = tab.texts(css("#street option")).first_where(option => option.starts_with("{street} ("))
+  tab.type("Street", listed else panic("there's no such street"))
+}
+
+// The whole bill, and then Bruno's part, Odile's and the player's.
+fn parts(tab: BrowserTab) -> List<Text> { tab.texts(css(".bill li > b:last-child")) }
+
+fn reply(tab: BrowserTab) -> Text { tab.texts(css(".reply")).join("") }
+
+fn favors(tab: BrowserTab) -> Text {
+  tab.click("Paving")
+  tab.texts(css(".favors")).join("")
+}
+
+// What Bruno, Odile and the player have to spend.
+fn money(tab: BrowserTab) -> List<Text> {
+  purses(tab).map(shown => shown.replace(" to spend", "")) + [purse(tab)]
+}
+
+test "Odile goes halves on Gull Rise, and can't be asked again" {
+  tab = open_game()
+  choose(tab, "Gull Rise")
+  expect parts(tab) == ["£210", "£0", "£70", "£140"] and favors(tab) == both_owe
+  tab.click(ask_odile)
+  expect parts(tab) == ["£210", "£0", "£105", "£105"]
+  expect reply(tab) == "Odile will go halves. Paying uses up the favor."
+  tab.click("Pave it for £105")
+  expect tab.has_text(css(".toast"), "Gull Rise is paved. Odile’s favor is used.")
+  expect money(tab) == ["£350", "£245", "£245"]
+  expect favors(tab) == "Only Bruno still owes you a favor."
+
+  choose(tab, "Pudding Lane")
+  expect tab.is_disabled(ask_odile) and not tab.is_disabled(ask_bruno)
+  expect parts(tab) == ["£190", "£0", "£63", "£127"] and reply(tab) == ""
+}
+
+test "used favors stay used after a reload and in the next week, until a new game" {
+  set_time_limit(2m)
+  tab = open_game()
+  choose(tab, "Gull Rise")
+  for step in [ask_odile, "Pave it for £105"] { tab.click(step) }
+  choose(tab, "Cooper Street")
+  tab.click(ask_bruno)
+  expect parts(tab) == ["£225", "£112", "£0", "£113"]
+  tab.click("Pave it for £113")
+  expect money(tab) == ["£238", "£245", "£132"]
+  tab.reload()
+  expect money(tab) == ["£238", "£245", "£132"] and favors(tab) == nobody_owes
+  skip_to_report(tab)
+  tab.click("On to week 2")
+  choose(tab, "Herring Quay")
+  expect favors(tab) == nobody_owes and tab.count(css(".terms")) == 0
+  for step in ["New game", "Start over"] { tab.click(step) }
+  expect favors(tab) == both_owe
+}
+
+test "another street is on the usual terms, and a favor brings a dear one within reach" {
+  set_time_limit(2m)
+  tab = open_game()
+  choose(tab, "Gull Rise")
+  tab.click(ask_odile)
+  choose(tab, "Cliff Path")
+  expect parts(tab) == ["£225", "£0", "£75", "£150"] and reply(tab) == ""
+  choose(tab, "Gull Rise")
+  tab.click("Pave it for £140")
+  expect favors(tab) == both_owe
+
+  choose(tab, "Comet Hill")
+  expect parts(tab) == ["£400", "£0", "£100", "£300"]
+  expect tab.is_disabled("Pave it for £300") and tab.is_visible("You need £90 more.")
+  tab.click(ask_odile)
+  expect not tab.is_visible("You need £90 more.")
+  tab.click("Pave it for £200")
+  expect money(tab) == ["£350", "£80", "£10"]
+}
+
+test "asking the other rival instead puts the first back on their usual share" {
+  tab = open_game(seed: 25)
+  choose(tab, "Lemon Climb")
+  expect parts(tab) == ["£420", "£100", "£100", "£220"]
+  tab.click(ask_bruno)
+  expect parts(tab) == ["£420", "£210", "£100", "£110"]
+  tab.click(ask_odile)
+  expect parts(tab) == ["£420", "£100", "£210", "£110"]
+  tab.click("Pave it for £110")
+  expect money(tab) == ["£250", "£140", "£240"]
+  expect favors(tab) == "Only Bruno still owes you a favor."
+}
+
+test "an older save has both favors, and a rival who's short of the half says so" {
+  tab = open_blank_tab()
+  tab.store(:local, "season", `{"seed":2,"kind":"friendly","moves":["end_week"]}`)
+  tab.visit("/")
+  choose(tab, "Cooper Street")
+  expect favors(tab) == both_owe and parts(tab) == ["£225", "£75", "£75", "£75"]
+  tab.click(ask_bruno)
+  expect reply(tab)
+    == "Bruno won’t go halves: “I have £108, and the half is £112.” These are the usual terms."
+  expect favors(tab) == both_owe and parts(tab) == ["£225", "£75", "£75", "£75"]
+  tab.click(ask_odile)
+  expect parts(tab) == ["£225", "£75", "£112", "£38"]
+}
+
+test "a rival spends their last pound on the half" {
+  tab = open_game(moves: [:end_week], seed: 5)
+  expect money(tab)[1] == "£112"
+  choose(tab, "Cliff Path")
+  tab.click(ask_odile)
+  expect parts(tab) == ["£225", "£75", "£112", "£38"]
+  tab.click("Pave it for £38")
+  expect money(tab) == ["£227", "£0", "£312"]
+}
+
+test "in a cutthroat season, the estimate tells the signings that follow on its terms" {
+  tab = open_game(kind: :cutthroat)
+  choose(tab, "Almond Street")
+  usual = tab.texts(css(".forecast p"))[0]
+  expect usual.starts_with("Odile would then sign Mabel & Tess")
+  expect usual.contains("after paving Petal Street,") and tab.is_visible("Pave it for £245")
+
+  tab.click(ask_odile)
+  told = tab.texts(css(".forecast p"))
+  expect parts(tab) == ["£270", "£0", "£135", "£135"] and told.size == 2
+  expect told[0].starts_with(
+    "Odile would still sign Ada & Edith at the Sailors’ Chapel, with 5 tiers in 3 minutes "
+      + "after paving Gull Rise,"
+  )
+  expect told[1].starts_with("Bruno would still sign Lena & Otto")
+
+  tab.click("Pave it for £135")
+  skip_to_report(tab)
+  tab.click("On to week 2")
+  expect tab.texts(css(".signed .who b, .signed .best > *"))
+    == ["Ada & Edith", "Odile", "signed 5 tiers", "Lena & Otto", "Bruno", "signed 4 tiers"]
+  expect money(tab) == ["£108", "£104", "£215"]
+}
+
+test "a rival who gains nothing says so, and the street can be paved on the usual terms" {
+  tab = open_game()
+  choose(tab, "Gull Rise")
+  for step in [ask_odile, ask_bruno] { tab.click(step) }
+  expect reply(tab)
+    == "Bruno won’t go halves: “That street wouldn’t extend my reach.” These are the usual terms."
+  expect parts(tab) == ["£210", "£0", "£70", "£140"]
+  tab.click("Pave it for £140")
+  expect money(tab) == ["£350", "£280", "£210"] and favors(tab) == both_owe
+}
