@@ -282,6 +282,7 @@ li { margin: 0 }
   white-space: normal;
 }
 .terms [aria-pressed="true"] { border-color: var(--ink); background: var(--gold); color: var(--ink) }
+.outcome { position: relative; display: grid; gap: inherit }
 .reply { padding: 0.4rem 0.6rem; border-radius: 8px; background: #f1f7e6; font-size: 0.82rem }
 .reply.refused { background: #fbe6c8 }
 

@@ -120,6 +120,7 @@ test "every button announces what it shows, among signed weddings and in the dia
     css(".weddings li:first-child .heading"),
     "Paving",
     css(".suggestions li:first-child button"),
+    "Ask Odile to go halves",
   ] {
     tab.click(step)
     expect_all_announced(tab)

@@ -17,7 +17,7 @@ pub view FavorsOwed() {
 }
 
 pub view TermsChooser() {
-  <div class="terms" role="group" aria-label="Terms">
+  <div class="terms" role="group" aria-label="Terms" aria-describedby="favors">
     <button aria-pressed={selection.asked is none} on.click={selection.ask(none)}>
       "Usual terms"
     </button>

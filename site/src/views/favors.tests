@@ -158,3 +158,32 @@ test "a rival who gains nothing says so, and the street can be paved on the usua
   tab.click("Pave it for £140")
   expect money(tab) == ["£350", "£280", "£210"] and favors(tab) == both_owe
 }
+
+fn announced(tab: BrowserTab) -> List<Text> { tab.texts(css(".sheet [role=status] p")) }
+
+fn pressed(tab: BrowserTab) -> List<Text> { tab.texts(css(".terms [aria-pressed=true]")) }
+
+test "a screen reader is told each answer, the parts that follow, and which terms are chosen" {
+  tab = open_game(moves: [:pave(11)])
+  choose(tab, "Comet Hill")
+  usual = "Bruno would pay £0, Odile £100 and you £300, which is £90 more than you have."
+  expect announced(tab) == [usual] and pressed(tab) == ["Usual terms"]
+  expect tab.attribute(css(".terms"), "aria-describedby") == "favors"
+
+  tab.press_in(ask_odile, "enter")
+  expect announced(tab) == [reply(tab), "Bruno would pay £0, Odile £200 and you £200."]
+  expect pressed(tab) == [ask_odile] and tab.is_focused(ask_odile)
+  tab.press_in(ask_bruno, "enter")
+  expect announced(tab) == [reply(tab), usual] and reply(tab).starts_with("Bruno won’t go halves")
+  tab.press_in("Usual terms", "enter")
+  expect announced(tab) == [usual] and pressed(tab) == ["Usual terms"]
+}
+
+test "a screen reader is told the signings on the new terms" {
+  tab = open_game(kind: :cutthroat)
+  choose(tab, "Almond Street")
+  tab.click(ask_odile)
+  expect announced(tab).size == 4
+  expect announced(tab)[2].starts_with("Odile would still sign Ada & Edith")
+  expect tab.attribute("Pave it for £135", "aria-describedby") == "forecast"
+}

@@ -74,7 +74,7 @@ view StreetCard(id: Int) {
         "Your cart can carry {tier_count(@cart.carries(@street.surface))} over its "
         "{@street.surface.name}, or {@cart.carries(:paved)} once it’s paved."
       </p>
-      <Estimate id={id}/>
+      <Estimate key={id} id={id}/>
     }
   </div>
   <button class="link" on.click={selection.choose_street(none)}>
@@ -105,8 +105,15 @@ view Estimate(id: Int) {
     <Share id={id} shop={:you} amount={@bill.you}/>
   </ul>
   if not play.game.debtors.is_empty() { <TermsChooser/> }
-  if selection.asked is some(rival) { <Reply id={id} rival={rival} refusal={@refusal}/> }
-  if @signings is some(signings) { <SigningForecast signings={signings} is_after_paving/> }
+  // A screen reader reads all of this out whenever the terms change.
+  <div class="outcome" role="status">
+    if selection.asked is some(rival) { <Reply id={id} rival={rival} refusal={@refusal}/> }
+    <p class="sr-only">
+      "Bruno would pay {pounds(@bill.bruno)}, Odile {pounds(@bill.odile)} and you {pounds(@bill.you)}"
+      if @shortfall > 0 { ", which is {pounds(@shortfall)} more than you have." } else { "." }
+    </p>
+    if @signings is some(signings) { <SigningForecast signings={signings} is_after_paving/> }
+  </div>
   <button
     class="primary"
     aria-describedby={if @signings is none { none } else { "forecast" }}
