@@ -265,10 +265,10 @@ li { margin: 0 }
   display: flex;
   align-items: center;
   justify-content: space-between;
-  padding: 0.45rem 0;
+  padding: 0.25rem 0;
   border-top: 1px dashed var(--rule);
 }
-.bill span { display: grid }
+.bill span { display: flex; align-items: baseline; gap: 0.5rem }
 .favors { color: var(--soft-ink); font-weight: 700 }
 .terms { display: flex; gap: 3px }
 .terms button {

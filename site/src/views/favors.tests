@@ -187,3 +187,14 @@ test "a screen reader is told the signings on the new terms" {
   expect announced(tab)[2].starts_with("Odile would still sign Ada & Edith")
   expect tab.attribute("Pave it for £135", "aria-describedby") == "forecast"
 }
+
+test "the terms fit a phone, and leave the price in sight on a laptop" {
+  tab = open_game(kind: :cutthroat)
+  choose(tab, "Almond Street")
+  tab.resize(1366, 768)
+  (price, panel) = (tab.bounding_box("Pave it for £245"), tab.bounding_box(css(".scroller")))
+  expect price.y + price.height <= panel.y + panel.height
+  tab.resize(360, 740)
+  tab.click(ask_bruno)
+  expect not tab.overflows_horizontally(css("html"))
+}
