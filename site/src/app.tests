@@ -34,6 +34,7 @@ test "the help opens and closes" {
   expect tab.is_visible("The roughest street sets the limit")
   expect tab.is_visible("In a cutthroat season, rivals sign first")
     and tab.is_visible("Plan by the diary")
+  expect tab.is_visible("Call in a favor")
   tab.press("escape")
   expect not tab.is_visible("The roughest street sets the limit")
 }

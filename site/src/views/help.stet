@@ -30,6 +30,12 @@ pub view Help(on.close) {
         "Click a street to see what paving it would open up. Rivals chip in only if it extends their "
         "own reach. Springs and drivers cost more, but add a tier everywhere, for you alone."
       </dd>
+      <dt>"Call in a favor"</dt>
+      <dd>
+        "Bruno and Odile each owe you one favor a season, so on a street’s estimate you can ask one of "
+        "them to pay half the bill. They agree if it extends their reach and they have the money, and "
+        "the favor is used only when you pay."
+      </dd>
       <dt>"In a cutthroat season, rivals sign first"</dt>
       <dd>
         "Choose one under New game. From week 2, each rival signs the richest wedding where their cake "
