@@ -1,6 +1,7 @@
 // Going halves on a street, through the page.
-import test_tabs { BrowserTab, css, open_blank_tab }
-import ../helpers { open_game, purse, purses, skip_to_report }
+import test_tabs { BrowserTab, css, open_blank_tab, open_tab }
+import ../helpers { open_game, purse, purses, skip_to_report, wedding_of }
+import ../rules/history { Move }
 
 with test_tabs
 
@@ -197,4 +198,72 @@ test "the terms fit a phone, and leave the price in sight on a laptop" {
   tab.resize(360, 740)
   tab.click(ask_bruno)
   expect not tab.overflows_horizontally(css("html"))
+}
+
+test "asking is free, and the ask outlasts a look at the desk's other tabs" {
+  tab = open_game()
+  (saved, fees) = (tab.stored(:local, "season"), tab.texts(css(".weddings li")))
+  choose(tab, "Gull Rise")
+  tab.click(ask_odile)
+  expect money(tab) == ["£350", "£350", "£350"] and tab.stored(:local, "season") == saved
+  tab.click("Weddings")
+  expect tab.texts(css(".weddings li")) == fees
+  expect favors(tab) == both_owe and tab.is_visible("Pave it for £105")
+
+  for step in ["Usual terms", "Pave it for £140"] { tab.click(step) }
+  expect money(tab) == ["£350", "£280", "£210"] and favors(tab) == both_owe
+}
+
+test "an ask isn't carried into the next week, or on to the next street for a wedding" {
+  set_time_limit(2m)
+  tab = open_game()
+  if each(true, false) {
+    choose(tab, "Gull Rise")
+    tab.click(ask_odile)
+    skip_to_report(tab)
+    tab.click("On to week 2")
+    choose(tab, "Gull Rise")
+  } else {
+    tab.click(wedding_of("Kit & Dara"))
+    choose(tab, "Gull Rise")
+    for step in [ask_odile, "Pave it for £105"] { tab.click(step) }
+    choose(tab, "Pudding Lane")
+  }
+
+  expect pressed(tab) == ["Usual terms"] and reply(tab) == ""
+}
+
+test "two tabs can't use the same favor" {
+  (first, second) = (open_game(), open_tab("/"))
+  for (tab, street) in [(first, "Gull Rise"), (second, "Comet Hill")] {
+    choose(tab, street)
+    tab.click(ask_odile)
+  }
+
+  expect parts(second) == ["£400", "£0", "£200", "£200"]
+  first.click("Pave it for £105")
+  expect reply(second)
+    == "Odile won’t go halves: “I’ve already done you that favor.” These are the usual terms."
+  expect parts(second) == ["£400", "£0", "£100", "£300"] and second.is_disabled("Pave it for £300")
+}
+
+test "a rival who has agreed thinks again when another tab drains their purse" {
+  (first, second) = (open_game(moves: [:end_week], seed: 5), open_tab("/"))
+  choose(first, "Cliff Path")
+  first.click(ask_odile)
+  expect first.is_visible("Pave it for £38")
+  choose(second, "Comet Hill")
+  second.click(css(".sheet .primary"))
+  expect reply(first).starts_with("Odile won’t go halves: “I have £12, and the half is £112.”")
+  expect parts(first) == ["£225", "£75", "£12", "£138"] and favors(first) == both_owe
+}
+
+test "both buttons on the results bring back both favors" {
+  set_time_limit(2m)
+  used: List<Move> = [:go_halves(11, :odile), :go_halves(21, :bruno)]
+  tab = open_game(moves: used + List.filled(11, Move.end_week))
+  expect favors(tab) == nobody_owes
+  skip_to_report(tab)
+  for step in ["See the results", each("Replay this town", "Try a new town")] { tab.click(step) }
+  expect favors(tab) == both_owe
 }
