@@ -72,8 +72,9 @@ pub spec fn explains(
 }
 
 // The game after the player has paved these streets in turn, or none if one of them is refused.
-// Only the claim below uses it, but a spec function couldn't call `Game.pave`.
-pub fn paved_in_turn(game: Game, order: [Int]) -> Game? {
+// `partners` has the rival for each street where one goes halves. Only the claim below uses this,
+// but a spec function couldn't call `Game.pave`.
+pub fn paved_in_turn(game: Game, order: [Int], partners: Map<Int, Shop>) -> Game? {
   claim if result is some(later) {
     later.streets == with_all_paved(game.streets, order)
       and every shop: Shop { later.bakery(shop).cart == game.bakery(shop).cart }
@@ -81,24 +82,26 @@ pub fn paved_in_turn(game: Game, order: [Int]) -> Game? {
 
   var later = copy game
   for id in order {
-    if not later.pave(id) { return none }
+    if not later.pave(id, partner: partners.get(id)) { return none }
   }
 
   later
 }
 
-// A player who paves just the advised streets, in any order, is quoted the fee that was shown.
+// A player who paves just the advised streets, in any order and on any terms, is quoted the fee
+// that was shown.
 pub proof fn advice_earns_the_forecast(
   game: Game,
   wedding: Wedding,
   tiers: Tiers,
   works: Roadworks,
   order: [Int],
+  partners: Map<Int, Shop>,
   later: Game,
 ) {
   require wedding.offer(tiers) == tiers and advise(game, wedding, tiers) == :needs_paving(works)
   require every id: Int { order.has(id) == works.too_rough.has(id) }
-  require paved_in_turn(game, order) == later
+  require paved_in_turn(game, order, partners) == later
 
   spec shown = forecast(game, wedding, tiers)
   claim later.survey().quote(wedding, tiers) == Booking { tiers, fee: shown.fee }

@@ -243,6 +243,13 @@ pub fn Game.bill(self, id: Int, partner: Shop? = none) -> Bill {
   claim if result.bruno > 0 { extends_reach(@streets, id, @bruno) }
   claim if result.odile > 0 { extends_reach(@streets, id, @odile) }
   claim result.bruno <= @bruno.purse and result.odile <= @odile.purse
+
+  // Calling in a favor never costs the player more than the usual terms would.
+  claim result.you
+    <= paving_price(@streets[id])
+      - rival_share(@streets, id, @bruno)
+      - rival_share(@streets, id, @odile)
+
   spec half = paving_price(@streets[id]) / 2
   claim result.bruno == if partner == :bruno { half } else { rival_share(@streets, id, @bruno) }
   claim result.odile == if partner == :odile { half } else { rival_share(@streets, id, @odile) }
@@ -264,6 +271,14 @@ pub fn Game.pave(edit self, id: Int, partner: Shop? = none) -> Bool {
     @streets == with_paved(old @streets, id)
       and @you.purse + @bruno.purse + @odile.purse + paving_price((old @streets)[id])
         == old (@you.purse + @bruno.purse + @odile.purse)
+  }
+
+  // A rival pays over a third of the bill only by being rid of their favor.
+  claim every rival in [Shop.bruno, :odile] {
+    paid = (old self).bakery(rival).purse - @bakery(rival).purse
+    if result and 3 * paid > paving_price((old @streets)[id]) {
+      (old @debtors).has(rival) and not @debtors.has(rival)
+    }
   }
 
   claim result == can_pave(old self, id, partner)

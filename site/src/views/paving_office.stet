@@ -105,6 +105,7 @@ view Estimate(id: Int) {
     <Share id={id} shop={:you} amount={@bill.you}/>
   </ul>
   if not play.game.debtors.is_empty() { <TermsChooser/> }
+
   // A screen reader reads all of this out whenever the terms change.
   <div class="outcome" role="status">
     if selection.asked is some(rival) { <Reply id={id} rival={rival} refusal={@refusal}/> }
