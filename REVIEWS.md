@@ -1,5 +1,57 @@
 # Reviews
 
+## 2027-01-08, a second review, at 1f1f40d
+
+One small bug was seen, and no wrong figure. The code hasn't changed since the first review, below,
+so its two bugs are still open.
+
+### Bug
+
+1. **The map goes blank when the browser restarts its graphics, and stays blank as you play.**
+   - Input: open town 2 in Chromium with accelerated canvases. Restart the GPU process, as a fault in
+     a graphics driver would. This was forced with DevTools' `Browser.crashGpuProcess`, on
+     SwiftShader. Wait 20 seconds, book 2 tiers for Kit & Dara, and deliver.
+   - Right answer: the town is shown again, since the browser gave every canvas back and told the
+     page so. SPEC.md says that the map shades every address.
+   - What it did: the streets, buildings, shades and limits were all gone, with no message. Hearts,
+     the route and Saturday's carts were drawn on an empty ground. The town came back in week 2, or
+     on choosing another shop's shading. The pictures in the key of surfaces stayed blank even then.
+     The season itself was unharmed.
+
+### For the owner to decide
+
+- **A second press on "See the results" can throw the finished season away.** "Try a new town"
+  appears in the same spot, and doesn't ask as "New game" does. A quick double click is ignored, but
+  two taps half a second apart, or two clicks 0.6 seconds apart, replaced the save. The standings and
+  the town can't then be had back.
+- **The arrow keys close the open wedding on the way to Paving.** In town 2, open Olive & Elio, focus
+  the Weddings tab and press Right twice. That passes through Diary, so the map now has next week's
+  hearts, and the wedding is closed when you go back. Clicking Paving keeps both as they were.
+- **The warning that saving failed doesn't return while saves go on failing.** With storage full,
+  book a cake and dismiss the warning. Delivering, and booking in week 2, aren't saved either, and
+  nothing on the page says so. At 390 pixels wide the warning covers the button that ends the week,
+  so it has to be dismissed.
+
+### What else was tried
+
+The built page was driven in Chromium, and nothing else was found.
+
+- Twelve whole seasons of both kinds, with random paving, upgrades, and changed or canceled bookings.
+  A separate model agreed with the locks, routes, advised paving and fees of 3,622 heights, with the
+  diary's cakes and the surveyor's suggestions, and with all 90 digits sent to the map, 679 times. It
+  agreed with every shop's pay on 144 Saturdays, taking the rivals' order of weddings from the code.
+  All 132 signings that the diary foretold were made.
+- About 4,100 random clicks, keys and reloads, shared between two tabs, through several seasons.
+  Nothing panicked, and the tabs agreed. Twenty pairs of first visits at once each settled on one town.
+- Storage that's blocked, a browser restart, saves that are cut short or empty, extreme seeds, illegal
+  moves in a save, and a save that's damaged while the page is open or while storage is full.
+- A save of 2,010 moves, which opened in 2 seconds with the processor slowed six times.
+- Emulated touch, with double taps and scrolling over the map. A phone on its side, a width of 320
+  pixels, and forced colors, where the key of shades has no colors but the map's digits still tell
+  the limits. Dragging the zoomed map, sorting the limits, and typing a street's name.
+
+No real phone or screen reader was tried, and no browser but Chromium.
+
 ## 2027-01-08, at ae80479
 
 Two bugs were seen. To open a town by its number, put `{"seed":5}` in local storage under "season".
