@@ -1,6 +1,6 @@
 // Most page tests play in the town of seed 2, and their figures are worked out from its streets.
 import json
-import test_tabs { BrowserTab, css, open_blank_tab }
+import test_tabs { BrowserTab, css, open_blank_tab, role }
 import ./drawing/geometry { Point, balloon_position, curve_of, map_width, position }
 import ./rules/game { Kind }
 import ./rules/history { History, Move }
@@ -60,6 +60,25 @@ pub fn pave(tab: BrowserTab, street: Str) {
 
 pub fn skip_to_report(tab: BrowserTab) {
   for step in ["Skip this week", "Skip it", "Skip ahead"] { tab.click(step) }
+}
+
+pub fn skip_week(tab: BrowserTab) {
+  skip_to_report(tab)
+  tab.click(css(".desk footer .primary"))
+}
+
+pub fn book_kit_and_dara(tab: BrowserTab) {
+  for step in [wedding_of("Kit & Dara"), "Book 2 tiers"] { tab.click(step) }
+}
+
+pub fn book_first_wedding(tab: BrowserTab) {
+  tab.click(css(".weddings li:first-child .heading"))
+  tab.click(css(".details .primary"))
+}
+
+// Only an alert counts, since that's what a screen reader is told.
+pub fn says_unsaved(tab: BrowserTab) -> Bool {
+  tab.texts(role(:alert)).any(alert => alert.contains("isn’t saved"))
 }
 
 pub fn point_on_map(tab: BrowserTab, at: Point) {

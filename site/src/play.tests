@@ -1,6 +1,6 @@
 import json
 import test_tabs { BrowserTab, css, open_blank_tab, open_tab, role }
-import ./helpers { open_game, pave, plan_first_week, purse }
+import ./helpers { book_first_wedding, open_game, pave, plan_first_week, purse }
 
 with test_tabs
 
@@ -17,11 +17,6 @@ fn season_in(tab: BrowserTab) -> List<Text> {
   streets = tab.texts(css("#street option:not(:first-child)"))
   tab.click("Weddings")
   tab.texts(css(".figures dd, .heading")) + streets
-}
-
-fn book_first_wedding(tab: BrowserTab) {
-  tab.click(css(".weddings li:first-child .heading"))
-  tab.click(css(".details .primary"))
 }
 
 test "a first visit's town is kept before any move, for a reload and for a second tab" {
