@@ -35,3 +35,31 @@ test "on a phone, the warning covers nothing, and stays until a save works" {
     expect tab.texts(css(".booked .heading")) == booked and booked.size == 1
   }
 }
+
+test "at any size, the warning is in view and covers no control, on every screen" {
+  set_time_limit(5m)
+  (width, height) = each((1280, 800), (390, 800), (320, 568), (740, 360))
+  tab = open_game(moves: List.filled(11, :end_week))
+  tab.resize(width, height)
+  tab.set_storage_full(true)
+  for step in [css(".weddings li:last-child .heading"), css(".details .primary")] {
+    tab.click(step)
+  }
+
+  notice = tab.bounding_box(role(:alert))
+  expect 0.0 <= notice.y and notice.y + notice.height <= F64(height)
+  for step in ["Paving", "Cart", "Rivals", "Deliver!", "Skip ahead", "See the results"] {
+    expect says_unsaved(tab) and is_clear_of_controls(tab)
+    tab.click(step)
+  }
+
+  expect says_unsaved(tab) and is_clear_of_controls(tab)
+  expect not tab.overflows_horizontally(css("html"))
+}
+
+test "a new game that couldn't be saved is warned of too" {
+  tab = open_game(moves: [:end_week])
+  tab.set_storage_full(true)
+  for step in ["New game", "Start over"] { tab.click(step) }
+  expect tab.is_visible("1 of 12") and says_unsaved(tab)
+}
