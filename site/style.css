@@ -148,6 +148,13 @@ li { margin: 0 }
   background: var(--cream);
   color: var(--raspberry);
 }
+#save-notice {
+  padding: 0.4rem 0.75rem;
+  border: 1.5px solid #c98f1c;
+  border-radius: 12px;
+  background: #f9e2ad;
+  font-size: 0.82rem;
+}
 .scroller { flex: 1; min-height: 0; margin: 0; padding: 2px; overflow-y: auto }
 .sheet {
   display: grid;
@@ -371,6 +378,6 @@ dialog { background: var(--cream); color: var(--ink) }
   .surface-key canvas { width: 1.7rem }
   .desk { contain: none; padding-bottom: 0 }
   .desk > footer { position: sticky; bottom: 0; padding-bottom: 0.5rem; background: var(--paper) }
-  .details, #signings { scroll-margin-bottom: 4.5rem }
+  .details, #signings, #save-notice { scroll-margin-bottom: 4.5rem }
   .scroller { overflow: visible }
 }

@@ -11,9 +11,9 @@ const minutes_a_second = 3.0
 pub data Saturday { town: Game, report: Report }
 
 var first_town = new_town(:friendly)
-live saved = storage.slot("season", @first_town, on.outside_change: follow_other_tab())
+live saved = storage.slot("season", @first_town, shows_notice: false, on.outside_change: follow_other_tab())
 
-// A slot whose save has failed stops following the other tabs, and warns of lost changes. Neither
+// A slot whose save has failed stops following the other tabs, and counts as unsaved. Neither
 // should happen before the player has done anything, so the first town is saved through this one.
 // Its default is no town's, since a slot won't save its own default over damaged text.
 live first_save = storage.slot("season", History { seed: -1 }, shows_notice: false)
@@ -23,6 +23,7 @@ var latest = @history.replay()
 pub var saturday: Saturday? = none
 pub var minute = 0.0
 
+pub live has_unsaved_moves = @saved.has_failed
 pub live game = @saturday?.town else @latest
 pub live survey = @game.survey()
 pub live next_weddings = weddings_ahead(@game)

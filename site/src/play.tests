@@ -1,6 +1,6 @@
 import json
 import test_tabs { BrowserTab, css, open_blank_tab, open_tab, role }
-import ./helpers { book_first_wedding, open_game, pave, plan_first_week, purse }
+import ./helpers { book_first_wedding, open_game, pave, plan_first_week, purse, says_unsaved }
 
 with test_tabs
 
@@ -133,7 +133,7 @@ test "a first visit can be played when nothing can be saved, and is warned once 
   expect tab.texts(role(:alert)) == []
   book_first_wedding(tab)
   expect tab.is_visible("1 of 2 cakes booked") and tab.stored(:local, "season") is none
-  expect tab.has_text(role(:alert), "couldn't be saved")
+  expect says_unsaved(tab)
 }
 
 test "a tab whose first town couldn't be saved takes up a season that another tab saves" {

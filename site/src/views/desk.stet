@@ -7,12 +7,14 @@ import ../selection { Tab }
 import ./diary { Diary }
 import ./league { League, Results }
 import ./paving_office { PavingOffice }
+import ./save_notice { SaveNotice }
 import ./stable { Stable }
 import ./wedding_day { WeddingDay }
 import ./wedding_list { WeddingList }
 
 pub view Desk() {
   <section class="desk" aria-label="Your desk" tabindex="-1">
+    <SaveNotice/>
     if play.saturday is some(saturday) {
       <WeddingDay report={saturday.report}/>
     } else if play.game.is_over {
