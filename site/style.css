@@ -142,7 +142,7 @@ li { margin: 0 }
   border-top: 1px solid var(--rule);
   font-weight: 700;
 }
-.desk > footer button { min-width: 10rem; min-height: 2.6rem; font-weight: 700 }
+.desk > footer button { min-width: min(10rem, 48%); min-height: 2.6rem; font-weight: 700 }
 .desk > footer button:not(.primary) {
   border: 1.5px solid var(--raspberry);
   background: var(--cream);
