@@ -81,6 +81,10 @@ pub fn says_unsaved(tab: BrowserTab) -> Bool {
   tab.texts(role(:alert)).any(alert => alert.contains("isn’t saved"))
 }
 
+pub fn says_moves_were_lost(tab: BrowserTab) -> Bool {
+  tab.texts(role(:alert)).any(alert => alert.contains("unsaved moves were lost"))
+}
+
 pub fn point_on_map(tab: BrowserTab, at: Point) {
   scale = map_scale(tab)
   tab.point_at(css("#marks"), at.x * scale, at.y * scale)

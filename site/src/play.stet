@@ -11,7 +11,9 @@ const minutes_a_second = 3.0
 pub data Saturday { town: Game, report: Report }
 
 var first_town = new_town(:friendly)
-live saved = storage.slot("season", @first_town, shows_notice: false, on.outside_change: follow_other_tab())
+
+live saved =
+  storage.slot("season", @first_town, shows_notice: false, on.outside_change: follow_other_tab())
 
 // A slot whose save has failed stops following the other tabs, and counts as unsaved. Neither
 // should happen before the player has done anything, so the first town is saved through this one.

@@ -1,6 +1,9 @@
 import json
 import test_tabs { BrowserTab, css, open_blank_tab, open_tab, role }
-import ./helpers { book_first_wedding, open_game, pave, plan_first_week, purse, says_unsaved }
+import ./helpers {
+  book_first_wedding, book_kit_and_dara, open_game, pave, plan_first_week, purse,
+  says_moves_were_lost, says_unsaved, skip_week,
+}
 
 with test_tabs
 
@@ -170,4 +173,24 @@ test "a week that another tab has already ended isn't skipped again" {
   second.click("Skip it")
   second.reload()
   expect second.is_visible("2 of 12")
+}
+
+test "a tab with unsaved moves takes up the weeks that another tab saves, and says what it lost" {
+  set_time_limit(2m)
+  first = open_game()
+  first.set_storage_full(true)
+  book_kit_and_dara(first)
+  first.set_storage_full(false)
+  second = open_tab("/")
+  for _ in 0..3 { skip_week(second) }
+  expect first.texts(css(".figures dd")) == ["4 of 12", "£0", "£350"]
+  expect first.is_visible("0 of 2 cakes booked")
+  expect says_moves_were_lost(first) and not says_moves_were_lost(second)
+
+  pave(first, "Pudding Lane (cobbles)")
+  shown = season_in(first)
+  expect shown[0] == "4 of 12" and shown.has("Pudding Lane (paved)")
+  expect season_in(second) == shown and not says_moves_were_lost(first)
+  first.reload()
+  expect season_in(first) == shown
 }
