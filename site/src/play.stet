@@ -12,20 +12,21 @@ pub data Saturday { town: Game, report: Report }
 
 var first_town = new_town(:friendly)
 
-live saved =
-  storage.slot("season", @first_town, shows_notice: false, on.outside_change: follow_other_tab())
+// A slot whose save has failed stops following the other tabs, so this one only reads.
+live saved = storage.slot("season", @first_town, on.outside_change: follow_other_tab())
 
-// A slot whose save has failed stops following the other tabs, and counts as unsaved. Neither
-// should happen before the player has done anything, so the first town is saved through this one.
 // Its default is no town's, since a slot won't save its own default over damaged text.
-live first_save = storage.slot("season", History { seed: -1 }, shows_notice: false)
+live writer = storage.slot("season", History { seed: -1 }, shows_notice: false)
 
 var history = @saved.value
 var latest = @history.replay()
 pub var saturday: Saturday? = none
 pub var minute = 0.0
+pub var has_unsaved_moves = false
 
-pub live has_unsaved_moves = @saved.has_failed
+// Whether this tab has dropped its unsaved moves for another's season, and has made none since.
+pub var has_lost_moves = false
+
 pub live game = @saturday?.town else @latest
 pub live survey = @game.survey()
 pub live next_weddings = weddings_ahead(@game)
@@ -33,8 +34,9 @@ pub live next_signings = signings_ahead(@game)
 pub live runs = schedule(@saturday?.report.deliveries else [])
 pub live are_carts_out = @minute < last_minute(@runs)
 
-// The season that's being played is always one that the browser was asked to save.
-tested claim @saved.found == @history or @first_save.found == @history
+// The player is warned just while the season isn't the saved one, unless it's an untouched first
+// town.
+tested claim @has_unsaved_moves == (@saved.found != @history) or @history == @first_town
 
 // On Saturday the diary is still that of the week that ended, and the rivals sign just what it
 // said.
@@ -46,10 +48,38 @@ fn new_town(kind: Kind) -> History { History { seed: Random.below(1_000_000), ki
 task keep_first_town {
   run while @saved.found is none
 
-  @first_save.set(@first_town)
+  @writer.set(@first_town)
 }
 
-fn follow_other_tab() { resume(@saved.value) }
+// This hears this tab's own saves too.
+fn follow_other_tab() {
+  if @saved.found == @history {
+    @has_unsaved_moves = false
+    return
+  }
+
+  if @has_unsaved_moves {
+    // A save with no moves has nothing to lose, and merely opening a tab can make one.
+    if @saved.value.moves.is_empty() { return }
+    (@has_unsaved_moves, @has_lost_moves) = (false, true)
+  }
+
+  resume(@saved.value)
+}
+
+// This saves the whole history, so that a save that failed leaves no gap in the next.
+fn save() {
+  (@has_unsaved_moves, @has_lost_moves) = (true, false)
+
+  // A tab that was asleep may have missed another's moves, which come first.
+  seen = copy @saved.found
+  @saved.read_again()
+  if @saved.found != seen { follow_other_tab() }
+  if not @has_unsaved_moves { return }
+  @writer.set(@history)
+  @saved.read_again()
+  @has_unsaved_moves = @saved.found != @history
+}
 
 fn resume(from: History) {
   @history = from
@@ -59,7 +89,7 @@ fn resume(from: History) {
 
 pub fn start_again(kind: Kind, in_same_town: Bool = false) {
   resume(if in_same_town { History { seed: @history.seed, kind } } else { new_town(kind) })
-  @saved.set(@history)
+  save()
 }
 
 pub fn make(move: Move) -> ignorable Bool {
@@ -73,10 +103,9 @@ pub fn make(move: Move) -> ignorable Bool {
   true
 }
 
-// This saves the whole history, so that a save that failed leaves no gap in the next.
 fn record(move: Move) {
   @history.moves.push(move)
-  @saved.set(@history)
+  save()
 }
 
 // This is `make(:end_week)`, but it keeps the report to show.

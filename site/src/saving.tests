@@ -57,11 +57,14 @@ fn expect_shown(seat: Seat, saved: History) {
 
 test "whatever two tabs do, no saved move is lost, and each says what it hasn't saved" {
   set_time_limit(10m)
-  var rng = random.new(each(1..=3)), is_full = false, losses = 0
+  var rng = random.new(each(1..=3)), is_full = false, steps = 0, losses = 0
   tab = open_game()
   var saved = stored_in(tab)
   var seats = [tab, open_tab("/")].map(opened => Seat { tab: opened, season: saved })
-  for _ in 0..24 {
+
+  // Each session goes on until a tab has had to give up its moves.
+  while steps < 24 or losses == 0 {
+    steps += 1
     if rng.below(3) == 0 { is_full = not is_full }
     tab.set_storage_full(is_full)
     (at, step) = (rng.below(2), rng.below(10))
@@ -86,8 +89,6 @@ test "whatever two tabs do, no saved move is lost, and each says what it hasn't 
     expect stored_in(tab) == saved
     for shown in seats { expect_shown(shown, saved) }
   }
-
-  expect losses > 0
 }
 
 test "a tab that missed another's saves doesn't write over them" {
