@@ -1,5 +1,5 @@
-import test_tabs { BrowserTab, css }
-import ../helpers { height_of, open_game, pave }
+import test_tabs { BrowserTab, css, wait }
+import ../helpers { height_of, open_game, pave, skip_to_report }
 import ../rules/history { Move }
 import ../rules/streets { lay_streets }
 
@@ -197,4 +197,35 @@ test "a cutthroat season can be won, against just the signings that the diary fo
   expect tab.texts(css(".summary"))
     == ["You delivered 24 cakes, and the town has 21 paved streets."]
   expect tab.texts(css(".standings p")) == ["You £14,501", "Bruno £13,727", "Odile £12,782"]
+}
+
+fn open_last_report(width: Int, height: Int) -> BrowserTab {
+  tab = open_game(moves: List.filled(11, :end_week))
+  tab.resize(width, height)
+  skip_to_report(tab)
+  tab
+}
+
+test "pressing on where See the results was keeps the finished season" {
+  set_time_limit(5m)
+  (width, height) = each((1280, 800), (390, 800))
+  is_by_key = each(false, true)
+  tab = open_last_report(width, height)
+  saved = tab.stored(:local, "season")
+  button = tab.bounding_box("See the results")
+  tab.point_at("See the results", button.width / 2.0, button.height / 2.0)
+  for _ in 0..3 {
+    if is_by_key {
+      tab.press("enter")
+    } else {
+      tab.pointer_down()
+      tab.pointer_up()
+    }
+
+    wait(600ms)
+  }
+
+  expect tab.stored(:local, "season") == saved
+  if tab.count(css("dialog")) > 0 { tab.click("Cancel") }
+  expect tab.has_text(css(".day"), "takes the cake") and tab.stored(:local, "season") == saved
 }
