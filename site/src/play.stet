@@ -1,4 +1,5 @@
 // The game that's being played, which is saved as soon as it's shown and after every move.
+import json
 import storage
 import ./rules/diary { signings_ahead, weddings_ahead }
 import ./rules/game { Game, Kind, Report }
@@ -6,23 +7,25 @@ import ./rules/history { History, Move, make_move }
 import ./rules/timetable { last_minute, schedule }
 
 const minutes_a_second = 3.0
+const save_key = "season"
 
 // A week is settled the moment that it ends. Its wedding day is then shown in the town as it was.
 pub data Saturday { town: Game, report: Report }
 
+// A slot whose save has failed stops following the other tabs, so this one only writes. Its default
+// is no town's, since a slot won't save its own default over damaged text.
+live slot = storage.slot(save_key, History { seed: -1 }, shows_notice: false)
+live other_tabs = storage.watch(save_key, on.outside_change: follow_other_tab())
+
 var first_town = new_town(:friendly)
 
-// A slot whose save has failed stops following the other tabs, so this one only reads.
-live saved = storage.slot("season", @first_town, on.outside_change: follow_other_tab())
+// The season that was saved when this tab last looked.
+var saved = read_save()
 
-// Its default is no town's, since a slot won't save its own default over damaged text.
-live writer = storage.slot("season", History { seed: -1 }, shows_notice: false)
-
-var history = @saved.value
+var history = @saved else @first_town
 var latest = @history.replay()
 pub var saturday: Saturday? = none
 pub var minute = 0.0
-pub var has_unsaved_moves = false
 
 // Whether this tab has dropped its unsaved moves for another's season, and has made none since.
 pub var has_lost_moves = false
@@ -34,9 +37,11 @@ pub live next_signings = signings_ahead(@game)
 pub live runs = schedule(@saturday?.report.deliveries else [])
 pub live are_carts_out = @minute < last_minute(@runs)
 
-// The player is warned just while the season isn't the saved one, unless it's an untouched first
-// town.
-tested claim @has_unsaved_moves == (@saved.found != @history) or @history == @first_town
+// A first town that nobody has touched is no loss, even if it couldn't be saved.
+pub live has_unsaved_moves = @history != (@saved else @first_town)
+
+// The season that's being played is always one that the browser was asked to save.
+tested claim @saved == @history or @slot.found == @history
 
 // On Saturday the diary is still that of the week that ended, and the rivals sign just what it
 // said.
@@ -44,41 +49,34 @@ tested claim if @saturday is some(day) { day.report.signings == @next_signings }
 
 fn new_town(kind: Kind) -> History { History { seed: Random.below(1_000_000), kind } }
 
-// This runs again if the save is erased while the page is open.
-task keep_first_town {
-  run while @saved.found is none
+fn read_save() -> History? { json.try_decode<History>(try Storage.get(:local, save_key)) }
 
-  @writer.set(@first_town)
-}
+// This saves the whole history, so that a save that failed leaves no gap in the next. It also keeps
+// the first town, and runs again if the save is erased while the page is open.
+task save {
+  run while @history != @saved
+  restart on @history
 
-// This hears this tab's own saves too.
-fn follow_other_tab() {
-  if @saved.found == @history {
-    @has_unsaved_moves = false
-    return
-  }
-
-  if @has_unsaved_moves {
-    // A save with no moves has nothing to lose, and merely opening a tab can make one.
-    if @saved.value.moves.is_empty() { return }
-    (@has_unsaved_moves, @has_lost_moves) = (false, true)
-  }
-
-  resume(@saved.value)
-}
-
-// This saves the whole history, so that a save that failed leaves no gap in the next.
-fn save() {
-  (@has_unsaved_moves, @has_lost_moves) = (true, false)
+  @has_lost_moves = false
 
   // A tab that was asleep may have missed another's moves, which come first.
-  seen = copy @saved.found
-  @saved.read_again()
-  if @saved.found != seen { follow_other_tab() }
-  if not @has_unsaved_moves { return }
-  @writer.set(@history)
-  @saved.read_again()
-  @has_unsaved_moves = @saved.found != @history
+  follow_other_tab()
+  if @history == @saved { return }
+  @slot.set(@history)
+  if not @slot.has_failed { @saved = @history }
+}
+
+fn follow_other_tab() {
+  (found, had_unsaved_moves) = (read_save(), @has_unsaved_moves)
+  if found == @saved { return }
+  @saved = found
+  if had_unsaved_moves {
+    // A save with no moves has nothing to lose, and merely opening a tab can make one.
+    if found is none or found?.moves == [] { return }
+    @has_lost_moves = true
+  }
+
+  resume(found else @first_town)
 }
 
 fn resume(from: History) {
@@ -89,11 +87,10 @@ fn resume(from: History) {
 
 pub fn start_again(kind: Kind, in_same_town: Bool = false) {
   resume(if in_same_town { History { seed: @history.seed, kind } } else { new_town(kind) })
-  save()
 }
 
 pub fn make(move: Move) -> ignorable Bool {
-  // A move is saved once if the rules accept it, and otherwise not at all.
+  // A move is recorded once if the rules accept it, and otherwise not at all.
   claim make_move.calls.size == 1 and record.calls.size == Int(result)
   claim every make_move(_, made) returned is_accepted { made == move and is_accepted == result }
   claim before record(recorded) { recorded == move }
@@ -103,10 +100,7 @@ pub fn make(move: Move) -> ignorable Bool {
   true
 }
 
-fn record(move: Move) {
-  @history.moves.push(move)
-  save()
-}
+fn record(move: Move) { @history.moves.push(move) }
 
 // This is `make(:end_week)`, but it keeps the report to show.
 pub fn end_week() {
