@@ -8,6 +8,9 @@ import ./views/new_game { NewGame }
 import ./views/town_map { TownMap }
 import ./views/words { pounds, season_name }
 
+// Whichever screen it's on, a season is only thrown away in answer to a question.
+claim never uses play.start_again except [NewGame]
+
 view Page() {
   <main class="game light">
     <Masthead/>
