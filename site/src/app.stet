@@ -10,6 +10,7 @@ import ./views/words { pounds, season_name }
 
 // Whichever screen it's on, a season is only thrown away in answer to a question.
 claim never uses play.start_again except [NewGame]
+claim before play.play_again(_) { dialog.confirm returned true }
 
 view Page() {
   <main class="game light">

@@ -85,7 +85,10 @@ fn resume(from: History) {
   @saturday = none
 }
 
-pub fn start_again(kind: Kind, in_same_town: Bool = false) {
+pub fn start_again(kind: Kind) { resume(new_town(kind)) }
+
+pub fn play_again(in_same_town: Bool) {
+  kind = @history.kind
   resume(if in_same_town { History { seed: @history.seed, kind } } else { new_town(kind) })
 }
 

@@ -18,7 +18,7 @@ pub view Desk() {
     if play.saturday is some(saturday) {
       <WeddingDay report={saturday.report}/>
     } else if play.game.is_over {
-      <Results on.again={play.start_again(play.game.kind, in_same_town: value)}/>
+      <Results on.again={ask_to_play_again(value)}/>
     } else {
       <Planner/>
     }
@@ -73,4 +73,22 @@ action send_cart() {
 
   // Another tab may have moved the game on while the question was open.
   if play.game.weddings == weddings { play.end_week() }
+}
+
+action ask_to_play_again(in_same_town: Bool) {
+  skip if running
+
+  finished = copy play.game
+  is_agreed = await dialog.confirm(
+    if in_same_town { "Replay this town?" } else { "Try a new town?" },
+    detail: "This season and its results will be lost.",
+    accept: "Start over",
+    decline: "Cancel",
+    is_destructive: true,
+  )
+
+  // Another tab may have begun a season while the question was open, and it wasn't about that one.
+  if is_agreed and play.game == finished {
+    play.play_again(in_same_town)
+  }
 }

@@ -264,6 +264,9 @@ test "both buttons on the results bring back both favors" {
   tab = open_game(moves: used + List.filled(11, Move.end_week))
   expect favors(tab) == nobody_owes
   skip_to_report(tab)
-  for step in ["See the results", each("Replay this town", "Try a new town")] { tab.click(step) }
+  for step in ["See the results", each("Replay this town", "Try a new town"), "Start over"] {
+    tab.click(step)
+  }
+
   expect favors(tab) == both_owe
 }

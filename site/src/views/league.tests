@@ -1,4 +1,4 @@
-import test_tabs { BrowserTab, css, wait }
+import test_tabs { BrowserTab, css, open_tab, wait }
 import ../helpers { height_of, open_game, pave, skip_to_report }
 import ../rules/history { Move }
 import ../rules/streets { lay_streets }
@@ -26,7 +26,7 @@ test "an idle season is lost, and the same town can be tried again" {
   for step in ["Skip this week", "Skip it", "Skip ahead", "See the results"] { tab.click(step) }
   expect tab.has_text(css(".day"), "takes the cake") and tab.count(css(".won")) == 0
   expect tab.texts(css(".standings p"))[2] == "You £0"
-  tab.click("Replay this town")
+  for step in ["Replay this town", "Start over"] { tab.click(step) }
   expect tab.texts(css(".figures dd")) == ["1 of 12", "£0", "£350"] and tab.is_visible("Kit & Dara")
 }
 
@@ -108,7 +108,7 @@ fn weddings(tab: BrowserTab) -> List<Text> { tab.texts(css(".heading")) }
 test "replaying the town is saved at once" {
   first_weddings = weddings(open_game())
   tab = open_game(moves: winning_season)
-  tab.click("Replay this town")
+  for step in ["Replay this town", "Start over"] { tab.click(step) }
   tab.reload()
   expect tab.texts(css(".figures dd")) == ["1 of 12", "£0", "£350"]
   expect weddings(tab) == first_weddings and tab.texts(css(".who b"))[0] == "Kit & Dara"
@@ -117,7 +117,7 @@ test "replaying the town is saved at once" {
 test "trying a new town gives other weddings, which a reload keeps" {
   first_weddings = weddings(open_game())
   tab = open_game(moves: winning_season)
-  tab.click("Try a new town")
+  for step in ["Try a new town", "Start over"] { tab.click(step) }
   expect tab.texts(css(".figures dd")) == ["1 of 12", "£0", "£350"]
   drawn = weddings(tab)
   expect drawn.size == 6 and not drawn.any(wedding => first_weddings.has(wedding))
@@ -228,4 +228,30 @@ test "pressing on where See the results was keeps the finished season" {
   expect tab.stored(:local, "season") == saved
   if tab.count(css("dialog")) > 0 { tab.click("Cancel") }
   expect tab.has_text(css(".day"), "takes the cake") and tab.stored(:local, "season") == saved
+}
+
+test "declining either question keeps the results and the save" {
+  set_time_limit(2m)
+  tab = open_game(moves: List.filled(12, :end_week))
+  (saved, standings) = (tab.stored(:local, "season"), tab.texts(css(".standings p")))
+  for button in ["Replay this town", "Try a new town"] {
+    for key in ["enter", "escape"] {
+      tab.click(button)
+      expect tab.is_visible("{button}?") and tab.is_focused("Cancel")
+      tab.press(key)
+      expect tab.count(css("dialog")) == 0 and tab.texts(css(".standings p")) == standings
+      expect tab.stored(:local, "season") == saved
+    }
+  }
+}
+
+test "a yes to the results' question doesn't throw away a season that another tab has since begun" {
+  set_time_limit(2m)
+  (first, second) = (open_game(moves: List.filled(12, :end_week)), open_tab("/"))
+  first.click("Try a new town")
+  for step in ["Replay this town", "Start over"] { second.click(step) }
+  skip_to_report(second)
+  saved = second.stored(:local, "season")
+  first.click("Start over")
+  expect first.is_visible("2 of 12") and first.stored(:local, "season") == saved
 }

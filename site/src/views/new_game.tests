@@ -37,7 +37,7 @@ test "both buttons on the results keep the kind of season" {
   set_time_limit(2m)
   tab = open_game(moves: List.filled(12, :end_week), kind: each(Kind.all))
   shown = kind_in(tab)
-  tab.click(each("Replay this town", "Try a new town"))
+  for step in [each("Replay this town", "Try a new town"), "Start over"] { tab.click(step) }
   expect kind_in(tab) == shown and tab.is_visible("1 of 12")
   tab.reload()
   expect kind_in(tab) == shown and tab.is_visible("1 of 12")
