@@ -7,11 +7,15 @@ import ./rules/history { History, Move }
 import ./rules/streets { lay_streets }
 import ./rules/town { Address }
 
-pub fn open_game(moves: List<Move> = [], seed: Int = 2, kind: Kind = :friendly) -> BrowserTab {
+pub fn open_with(save: Str?) -> BrowserTab {
   tab = open_blank_tab()
-  tab.store(:local, "season", json.encode(History { seed, kind, moves }))
+  tab.store(:local, "season", save)
   tab.visit("/")
   tab
+}
+
+pub fn open_game(moves: List<Move> = [], seed: Int = 2, kind: Kind = :friendly) -> BrowserTab {
+  open_with(json.encode(History { seed, kind, moves }))
 }
 
 fn map_scale(tab: BrowserTab) -> F64 { tab.bounding_box(css("#town")).width / map_width }

@@ -1,18 +1,11 @@
 import json
 import test_tabs { BrowserTab, css, open_blank_tab, open_tab, role }
 import ./helpers {
-  book_first_wedding, book_kit_and_dara, open_game, pave, plan_first_week, purse,
+  book_first_wedding, book_kit_and_dara, open_game, open_with, pave, plan_first_week, purse,
   says_moves_were_lost, says_unsaved, skip_week,
 }
 
 with test_tabs
-
-fn open_with(save: Str?) -> BrowserTab {
-  tab = open_blank_tab()
-  tab.store(:local, "season", save)
-  tab.visit("/")
-  tab
-}
 
 // The week and the money, the weddings, and every street's surface.
 fn season_in(tab: BrowserTab) -> List<Text> {

@@ -88,7 +88,5 @@ action ask_to_play_again(in_same_town: Bool) {
   )
 
   // Another tab may have begun a season while the question was open, and it wasn't about that one.
-  if is_agreed and play.game == finished {
-    play.play_again(in_same_town)
-  }
+  if is_agreed and play.game == finished { play.play_again(in_same_town) }
 }
