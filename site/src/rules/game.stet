@@ -339,6 +339,7 @@ pub fn Game.deliveries(self) -> List<Delivery> {
   claim every wedding in @weddings { is_kept(wedding, result) }
   claim every delivery in result { is_well_driven(delivery, @streets, @bakery(delivery.shop)) }
   claim are_all_wanted(result, @weddings)
+  claim passes_nobody_over(result, self)
 
   survey = @survey()
 
@@ -385,8 +386,28 @@ pub fn Game.deliveries(self) -> List<Delivery> {
 
 pub spec fn are_the_weeks_cakes(deliveries: [Delivery], game: Game) -> Bool {
   are_all_wanted(deliveries, game.weddings)
+    and passes_nobody_over(deliveries, game)
     and (every wedding in game.weddings { is_kept(wedding, deliveries) })
     and every made in deliveries { is_well_driven(made, game.streets, game.bakery(made.shop)) }
+}
+
+// If a couple get no cake, any rival who could have brought them one has a full oven, and none of
+// that rival's unsigned cakes has a lower full fee.
+pub spec fn passes_nobody_over(deliveries: [Delivery], game: Game) -> Bool {
+  every wedding in game.weddings {
+    (any made in deliveries { made.wedding == wedding }) or every rival in [Shop.bruno, :odile] {
+      every tiers: Tiers {
+        trip = game.bakery(rival).trip(tiers, wedding.venue)
+        if would_take(wedding, tiers) and is_possible(game.streets, trip) {
+          cakes_from(rival, deliveries) == 2 and every made in deliveries {
+            if made.shop == rival and made.wedding.contract is none {
+              made.wedding.fee(made.tiers, 0) >= wedding.fee(tiers, 0)
+            }
+          }
+        }
+      }
+    }
+  }
 }
 
 // If the wedding is booked or signed, that shop delivers just the cake that was agreed, for the
@@ -440,6 +461,7 @@ pub fn Game.end_week(edit self) -> Report {
   }
 
   claim are_all_wanted(result.deliveries, old @weddings)
+  claim passes_nobody_over(result.deliveries, old self)
   claim is_as_smooth(@streets, old @streets)
   claim is_all_as_reported(self, old self, result)
   claim is_a_week_later(self, old self)

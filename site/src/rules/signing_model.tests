@@ -110,7 +110,7 @@ fn expect_signings(before: Game, after: Game, report: Report) {
 }
 
 // The player books what they can and spends at random, so that the rivals are sometimes outdone.
-fn play_week(edit game: Game, edit rng: random.Rng) {
+pub fn play_week(edit game: Game, edit rng: random.Rng) {
   _ = game.buy(Upgrade.all[rng.below(2)])
   for _ in 0..rng.below(4) { _ = game.pave(rng.below(game.streets.size)) }
   survey = game.survey()
