@@ -3,7 +3,7 @@ import json
 import test_tabs { BrowserTab, css, open_blank_tab, role }
 import ./drawing/geometry { Point, balloon_position, curve_of, map_width, position }
 import ./rules/game { Kind }
-import ./rules/history { History, Move }
+import ./rules/history { History, Move, new_season }
 import ./rules/streets { lay_streets }
 import ./rules/town { Address }
 
@@ -15,7 +15,7 @@ pub fn open_with(save: Str?) -> BrowserTab {
 }
 
 pub fn open_game(moves: List<Move> = [], seed: Int = 2, kind: Kind = :friendly) -> BrowserTab {
-  open_with(json.encode(History { seed, kind, moves }))
+  open_with(json.encode(History { ..new_season(seed, kind), moves }))
 }
 
 fn map_scale(tab: BrowserTab) -> F64 { tab.bounding_box(css("#town")).width / map_width }

@@ -3,7 +3,7 @@ import json
 import storage
 import ./rules/diary { signings_ahead, weddings_ahead }
 import ./rules/game { Game, Kind, Report }
-import ./rules/history { History, Move, make_move }
+import ./rules/history { History, Move, make_move, new_season }
 import ./rules/timetable { last_minute, schedule }
 
 const minutes_a_second = 3.0
@@ -47,7 +47,7 @@ tested claim @saved == @history or @slot.found == @history
 // said.
 tested claim if @saturday is some(day) { day.report.signings == @next_signings }
 
-fn new_town(kind: Kind) -> History { History { seed: Random.below(1_000_000), kind } }
+fn new_town(kind: Kind) -> History { new_season(Random.below(1_000_000), kind) }
 
 fn read_save() -> History? { json.try_decode<History>(try Storage.get(:local, save_key)) }
 
@@ -89,7 +89,7 @@ pub fn start_again(kind: Kind) { resume(new_town(kind)) }
 
 pub fn play_again(in_same_town: Bool) {
   kind = @history.kind
-  resume(if in_same_town { History { seed: @history.seed, kind } } else { new_town(kind) })
+  resume(if in_same_town { new_season(@history.seed, kind) } else { new_town(kind) })
 }
 
 pub fn make(move: Move) -> ignorable Bool {

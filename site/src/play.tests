@@ -85,7 +85,8 @@ test "every kind of move is saved once, in order, and a reload shows the same ga
     :pave(9), :pave(2), :book(:opera, 3), :book(:fish_hall, 6), :cancel(:fish_hall),
     :book(:fish_hall, 6), :end_week, :buy(:driver),
   ]
-  expect tab.stored(:local, "season") == json.encode(History { seed: 2, moves })
+  expect tab.stored(:local, "season")
+    == json.encode(History { seed: 2, order: :one_at_a_time, moves })
 
   shown = tab.texts(css(".figures dd, .weddings li"))
   tab.reload()

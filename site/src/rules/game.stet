@@ -2,7 +2,8 @@
 import ./bakeries { Bakery, Pounds, cakes_a_week, can_afford, has_bought, has_paid }
 import ./carts { Tiers, Upgrade }
 import ./deliveries {
-  Delivery, cakes_from, deliver, earnings_of, is_well_driven, pay_due, rival_delivery,
+  Delivery, Order, cakes_from, deliver, earnings_of, has_cake, is_well_driven, next_leftover,
+  pay_due, rival_delivery, worth,
 }
 import ./paving {
   extends_reach, gains, half_price, is_as_smooth, paving_price, rival_share, stays_possible,
@@ -26,6 +27,7 @@ pub type Kind = friendly | cutthroat
 pub type Game {
   pub readonly seed: Int,
   pub readonly kind: Kind = :friendly,
+  pub readonly order: Order = :one_at_a_time,
   pub readonly week: Week = 1,
   pub readonly is_over: Bool = false,
   pub readonly streets: List<Street>,
@@ -99,10 +101,11 @@ pub spec fn contracts_of(shop: Shop, weddings: [Wedding]) -> Int {
   weddings.count(wedding => wedding.contract?.rival == shop)
 }
 
-pub fn Game.new(seed: Int, kind: Kind = :friendly) -> Game {
+pub fn Game.new(seed: Int, kind: Kind = :friendly, order: Order = :one_at_a_time) -> Game {
+  claim result.order == order
   claim result.debtors.has(:bruno) and result.debtors.has(:odile)
 
-  Game { seed, kind, streets: lay_streets(seed), weddings: announce(seed, 1) }
+  Game { seed, kind, order, streets: lay_streets(seed), weddings: announce(seed, 1) }
 }
 
 pub fn Game.bakery(self, shop: Shop) -> Bakery {
@@ -342,42 +345,58 @@ pub fn Game.deliveries(self) -> List<Delivery> {
   claim passes_nobody_over(result, self)
 
   survey = @survey()
+  var deliveries = @agreed_deliveries()
+  while next_leftover(@order, survey, @weddings, deliveries) is some(wedding) {
+    invariant every listed in @weddings { is_kept(listed, deliveries) }
+    invariant every made in deliveries { is_well_driven(made, @streets, @bakery(made.shop)) }
+    invariant are_all_wanted(deliveries, @weddings)
+    invariant @order == :ranked_once or every made in deliveries {
+      made.shop == :you
+        or made.wedding.contract is not none
+        or is_richest(made, deliveries, survey, @weddings)
+    }
 
-  // Signed weddings come before the rest, so that each has its place in its rival's oven.
-  richest_first =
-    @weddings.sorted_by(wedding => (wedding.contract is none, -survey.worth_to_rivals(wedding)))
-  prove every at in 1..richest_first.size {
-    richest_first[at].contract is none or richest_first[at - 1].contract is not none
+    decreases 2 * cakes_a_week - cakes_from(:bruno, deliveries) - cakes_from(:odile, deliveries)
+
+    cake = rival_delivery(@streets, @bruno, @odile, wedding, deliveries) else never
+    prove cake.shop != :you and wedding.booking is none
+    prove every made in deliveries { made.wedding.venue != wedding.venue }
+    prove wedding.fee(cake.tiers, 0) == worth(survey, wedding, deliveries)
+    prove @order == :ranked_once or is_richest(cake, deliveries, survey, @weddings)
+    deliveries.push(cake)
   }
 
-  prove contracts_of(:bruno, richest_first) <= 1 and contracts_of(:odile, richest_first) <= 1
+  deliveries
+}
+
+// The cakes that are booked or signed for.
+fn Game.agreed_deliveries(self) -> List<Delivery> {
+  claim every wedding in @weddings { is_kept(wedding, result) }
+  claim every delivery in result { is_well_driven(delivery, @streets, @bakery(delivery.shop)) }
+  claim are_all_wanted(result, @weddings)
+  claim every made in result { made.shop == :you or made.wedding.contract is not none }
+
   var deliveries = List<Delivery>()
-  for at, wedding in richest_first {
-    invariant every done in richest_first[..at] { is_kept(done, deliveries) }
+  for at, wedding in @weddings {
+    invariant every done in @weddings[..at] { is_kept(done, deliveries) }
     invariant are_all_wanted(deliveries, @weddings)
     invariant cakes_from(:you, deliveries)
-      == richest_first[..at].count(done => done.booking is not none)
-    invariant if at < richest_first.size and richest_first[at].contract is not none {
-      every shop: Shop {
-        cakes_from(shop, deliveries) == contracts_of(shop, richest_first[..at])
-      }
+      == @weddings[..at].count(done => done.booking is not none)
+    invariant every rival in [Shop.bruno, :odile] {
+      cakes_from(rival, deliveries) == contracts_of(rival, @weddings[..at])
     }
 
     invariant every made in deliveries {
-      every later in at..richest_first.size { richest_first[later].venue != made.wedding.venue }
+      every later in at..@weddings.size { @weddings[later].venue != made.wedding.venue }
     }
 
-    prove @weddings.has(wedding)
     if wedding.booking is some(booking) {
       prove cakes_from(:you, deliveries) <= 1
       deliveries.push(deliver(@streets, @you, wedding, booking))
     } else if wedding.contract is some(contract) {
-      prove contracts_of(contract.rival, richest_first[..at]) <= 1
       prove cakes_from(contract.rival, deliveries) <= 1
       agreed = Booking { tiers: contract.tiers, fee: contract.fee }
       deliveries.push(deliver(@streets, @bakery(contract.rival), wedding, agreed))
-    } else if rival_delivery(@streets, @bruno, @odile, wedding, deliveries) is some(delivery) {
-      deliveries.push(delivery)
     }
   }
 
@@ -391,20 +410,36 @@ pub spec fn are_the_weeks_cakes(deliveries: [Delivery], game: Game) -> Bool {
     and every made in deliveries { is_well_driven(made, game.streets, game.bakery(made.shop)) }
 }
 
-// If a couple get no cake, any rival who could have brought them one has a full oven, and none of
-// that rival's unsigned cakes has a lower full fee.
+// If a couple get no cake, any rival who could have brought them one has a full oven. Unless the
+// season has the old order, none of that rival's unsigned cakes has a lower full fee.
 pub spec fn passes_nobody_over(deliveries: [Delivery], game: Game) -> Bool {
   every wedding in game.weddings {
-    (any made in deliveries { made.wedding == wedding }) or every rival in [Shop.bruno, :odile] {
+    has_cake(wedding, deliveries) or every rival in [Shop.bruno, :odile] {
       every tiers: Tiers {
         trip = game.bakery(rival).trip(tiers, wedding.venue)
         if would_take(wedding, tiers) and is_possible(game.streets, trip) {
           cakes_from(rival, deliveries) == 2 and every made in deliveries {
-            if made.shop == rival and made.wedding.contract is none {
+            if made.shop == rival and made.wedding.contract is none and game.order != :ranked_once {
               made.wedding.fee(made.tiers, 0) >= wedding.fee(tiers, 0)
             }
           }
         }
+      }
+    }
+  }
+}
+
+// Its shop could earn no higher full fee at any wedding that has no cake yet.
+spec fn is_richest(
+  made: Delivery,
+  deliveries: [Delivery],
+  survey: Survey,
+  weddings: [Wedding],
+) -> Bool {
+  every wedding in weddings {
+    has_cake(wedding, deliveries) or every tiers: Tiers {
+      if would_take(wedding, tiers) and tiers <= survey.of(made.shop).at(wedding.venue) {
+        made.wedding.fee(made.tiers, 0) >= wedding.fee(tiers, 0)
       }
     }
   }
@@ -591,6 +626,7 @@ pub spec fn investment_of(shop: Shop, report: Report) -> Investment? {
 pub spec fn is_a_week_later(after: Game, before: Game) -> Bool {
   after.seed == before.seed
     and after.kind == before.kind
+    and after.order == before.order
     and after.debtors == before.debtors
     and after.week == min(before.week + 1, 12)
     and after.is_over == (before.is_over or before.week == 12)

@@ -64,7 +64,8 @@ test "the week's end pays the fee and the tip, less the driver's cut" {
   report = game.end_week()
 
   // The fee is £1,100, and the three-minute trip earns a tip of 22%.
-  expect report.deliveries.last()?.route == [game.id_of("Pudding Lane")]
+  expect report.deliveries.first_where(made => made.shop == :you)?.route
+    == [game.id_of("Pudding Lane")]
   expect game.you.takings == 1100 + 242 - 110
   expect game.you.purse == 1000 - 190 - 600 + 1232
   expect game.week == 2 and game.cakes_booked() == 0

@@ -1,8 +1,9 @@
-// A game is saved as its seed, its kind and its moves. Playing those again goes through the same
-// rules, so no saved text, however it was edited, can give a game that breaks them.
+// A game is saved as its seed, its kind, its order and its moves. Playing those again goes through
+// the same rules, so no saved text, however it was edited, can give a game that breaks them.
 import json { Json }
 import ./bakeries { can_afford }
 import ./carts { Tiers, Upgrade }
+import ./deliveries { Order }
 import ./game {
   Game, Kind, Report, are_the_weeks_cakes, can_book, can_cancel, can_pave, is_a_week_later,
   is_booked_as_quoted, is_canceled, is_paved_as_billed, is_all_as_reported, is_upgraded,
@@ -18,9 +19,22 @@ pub type Move =
   | end_week
   | go_halves(Int, Shop)
 
-// A save from before there were two kinds of season is of a friendly one.
-pub data History { seed: Int, kind: Kind = :friendly, moves: List<Move> = [] }
+// The defaults are for saves from before there was more than one kind or order.
+pub data History {
+  seed: Int,
+  kind: Kind = :friendly,
+  order: Order = :ranked_once,
+  moves: List<Move> = [],
+}
+
 pub History is Json
+
+pub fn new_season(seed: Int, kind: Kind) -> History {
+  claim result.seed == seed and result.kind == kind and result.moves == []
+  claim result.order == :one_at_a_time
+
+  History { seed, kind, order: :one_at_a_time }
+}
 
 // Returns false if the rules refuse the move.
 pub fn make_move(edit game: Game, move: Move) -> Bool {
@@ -75,7 +89,14 @@ pub spec fn follows_from(after: Game, before: Game, move: Move) -> Bool {
 }
 
 pub fn History.replay(self) -> Game {
-  var game = Game(@seed, kind: @kind)
-  for move in @moves { _ = make_move(edit game, move) }
+  claim result.order == @order
+
+  var game = Game(@seed, kind: @kind, order: @order)
+  for move in @moves {
+    invariant game.order == @order
+
+    _ = make_move(edit game, move)
+  }
+
   game
 }

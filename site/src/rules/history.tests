@@ -48,7 +48,7 @@ fn any_move(game: Game, edit rng: random.Rng) -> Move {
 
 // The proofs say nothing of a move that panics.
 fn expect_any_season_to_replay(seed: Int, kind: Kind) {
-  var rng = random.new(seed), game = Game(seed, kind: kind), history = History { seed, kind }
+  var rng = random.new(seed), game = Game(seed, kind: kind), history = new_season(seed, kind)
   while not game.is_over {
     move = any_move(game, edit rng)
     if make_move(edit game, move) { history.moves.push(move) }

@@ -50,9 +50,3 @@ pub fn Survey.quote(self, wedding: Wedding, tiers: Tiers) -> Booking? {
   if tiers > @offer(:you, wedding) or wedding.offer(tiers) == 0 { return none }
   Booking { tiers, fee: @fee(wedding, tiers) }
 }
-
-pub fn Survey.worth_to_rivals(self, wedding: Wedding) -> Pounds {
-  if wedding.booking is not none { return 0 }
-  tiers = Tiers.of(@offer(@challenger(wedding), wedding)) else return 0
-  wedding.fee(tiers, 0)
-}

@@ -34,7 +34,7 @@ test "the results name the winner, and a rival's cake for the Countess wins the 
   // In this town Odile takes the most, and gets seven tiers to the Countess.
   tab = open_game(moves: List.filled(12, Move.end_week), seed: 3)
   expect tab.texts(css(".day")) == ["Odile takes the cake"] and tab.count(css(".won")) == 0
-  expect tab.texts(css(".standings p")) == ["Odile £15,212", "Bruno £8,578", "You £0"]
+  expect tab.texts(css(".standings p")) == ["Odile £15,212", "Bruno £8,648", "You £0"]
   expect tab.has_text(css(".summary"), "You delivered 0 cakes,")
 }
 
