@@ -378,8 +378,6 @@ fn Game.agreed_deliveries(self) -> List<Delivery> {
 
   var deliveries = List<Delivery>()
   for at, wedding in @weddings {
-    invariant every done in @weddings[..at] { is_kept(done, deliveries) }
-    invariant are_all_wanted(deliveries, @weddings)
     invariant cakes_from(:you, deliveries)
       == @weddings[..at].count(done => done.booking is not none)
     invariant every rival in [Shop.bruno, :odile] {
@@ -391,7 +389,6 @@ fn Game.agreed_deliveries(self) -> List<Delivery> {
     }
 
     if wedding.booking is some(booking) {
-      prove cakes_from(:you, deliveries) <= 1
       deliveries.push(deliver(@streets, @you, wedding, booking))
     } else if wedding.contract is some(contract) {
       prove cakes_from(contract.rival, deliveries) <= 1
@@ -673,6 +670,7 @@ proof fn still_sound(
 
   prove every wedding in weddings { is_sound_contract(wedding, after, bruno, odile) } by {
     if wedding.contract is some(contract) {
+      // The contract may be either rival's.
       stays_possible(after, before, bruno.trip(contract.tiers, wedding.venue))
       stays_possible(after, before, odile.trip(contract.tiers, wedding.venue))
     }

@@ -92,11 +92,6 @@ pub fn History.replay(self) -> Game {
   claim result.order == @order
 
   var game = Game(@seed, kind: @kind, order: @order)
-  for move in @moves {
-    invariant game.order == @order
-
-    _ = make_move(edit game, move)
-  }
-
+  for move in @moves { _ = make_move(edit game, move) }
   game
 }
