@@ -1,6 +1,6 @@
 #!/usr/bin/env node
-// When the browser restarts its graphics, it wipes every canvas and then says so. Each has to come
-// back just as it was, with no press.
+// When the browser restarts its graphics, it wipes every canvas and then says so. On every screen,
+// each has to come back just as it was, with no press.
 import assert from "node:assert/strict"
 import { withTab } from "./support/chromium.mjs"
 
@@ -42,8 +42,26 @@ async function restartGraphics() {
 
 const map = ["town", "marks", "sample", "sample", "sample", "sample", "sample"]
 
+// Every screen, with the presses that lead to it from the one above, and the pictures that it adds.
+const screens = [
+  [["Odile", "Kit & Dara"], []],
+  [["Book 2 tiers", "Diary"], []],
+  [["Paving", "Herring Quay"], []],
+  [["Cart"], ["scene"]],
+  [["Rivals"], []],
+  [["Deliver!", "Skip ahead"], ["close-up"]],
+  [["On to week 2", "How to play"], []],
+  [["To the ovens!", "New game"], []],
+]
+
 await withTab(async tab => {
   await tab.open({ seed: 2 })
-  for (const label of ["Odile", "Kit & Dara"]) await tab.run(press, label)
-  assert.deepEqual(await tab.run(restartGraphics), map)
+  for (const [labels, pictures] of screens) {
+    for (const label of labels) await tab.run(press, label)
+    assert.deepEqual(await tab.run(restartGraphics), [...map, ...pictures])
+  }
+
+  // There are no hearts beside the results.
+  await tab.open({ seed: 2, moves: [{ book: ["opera", 2] }, ...Array(12).fill("end_week")] })
+  assert.deepEqual(await tab.run(restartGraphics), [...map.with(1, "marks was empty"), "scene"])
 })
