@@ -9,8 +9,17 @@ pub const ink = "#43282b"
 pub const gold = "#f4b942"
 pub const cream = "#fffaf0"
 
+// Paints a canvas now, and again whenever the browser gives it back blank, as it does after a
+// restart of its graphics. It goes on until its caller is stopped.
+pub fn keep_painted(canvas: HTMLCanvasElement, width: F64, draw: fn(Pen)) {
+  loop {
+    draw(fresh_pen(canvas, width) else return)
+    _ = await canvas.next_contextrestored()
+  }
+}
+
 // Wipes a canvas, and returns a pen for which it's `width` units wide.
-pub fn fresh_pen(canvas: HTMLCanvasElement, width: F64) -> Pen? {
+fn fresh_pen(canvas: HTMLCanvasElement, width: F64) -> Pen? {
   pen = try canvas.get_context("2d")
   scale = F64(canvas.width) / width
   pen.reset_transform()

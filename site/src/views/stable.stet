@@ -1,7 +1,7 @@
 // The player's cart, and the springs and drivers that can be had for it.
 import browser
 import ../drawing/cart_picture { Ride }
-import ../drawing/shapes { fresh_pen }
+import ../drawing/shapes { keep_painted }
 import ../drawing/street_scene { draw_street_scene, scene_width }
 import ../play
 import ../rules/carts { Cart, Surface, Upgrade }
@@ -29,12 +29,8 @@ pub view CartPortrait(tiers: Int, surface: Surface) {
     height="420"
     role="img"
     aria-label="Your cart, with {tier_count(tiers)} aboard"
-    on.mount={paint(element, @ride)}
+    on.mount={await keep_painted(element, scene_width, pen => draw_street_scene(pen, @ride))}
   ></canvas>
-}
-
-fn paint(canvas: HTMLCanvasElement, ride: Ride) {
-  draw_street_scene(fresh_pen(canvas, scene_width) else return, ride)
 }
 
 view Offer(cart: Cart, upgrade: Upgrade) {

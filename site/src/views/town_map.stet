@@ -9,7 +9,7 @@ import ../drawing/picking { Target, target_at }
 import ../drawing/procession { draw_procession }
 import ../drawing/roads { draw_road }
 import ../drawing/shading { shade }
-import ../drawing/shapes { Pen, fresh_pen }
+import ../drawing/shapes { Pen, keep_painted }
 import ../drawing/town_picture { draw_town }
 import ../play
 import ../rules/carts { Surface, most_tiers }
@@ -43,8 +43,8 @@ view TownLayer() {
     restart on @streets, play.survey, @shown
 
     await next_draw()
-    pen = fresh_pen(document.element("canvas#town"), map_width) else return
-    draw_town(pen, @streets, play.survey, @shown)
+    canvas = document.element("canvas#town")
+    await keep_painted(canvas, map_width, pen => draw_town(pen, @streets, play.survey, @shown))
   }
 
   <canvas id="town" width="2200" height="1560" role="img" aria-label="A map of the town"></canvas>
@@ -64,7 +64,11 @@ view MarksLayer() {
       @hovered
 
     await next_draw()
-    draw_marks(fresh_pen(document.element("canvas#marks"), map_width) else return, @hovered)
+    await keep_painted(
+      document.element("canvas#marks"),
+      map_width,
+      pen => draw_marks(pen, @hovered),
+    )
   }
 
   <canvas
@@ -84,8 +88,9 @@ view CartsLayer() {
     restart on play.minute
 
     await next_draw()
-    pen = fresh_pen(document.element("canvas#marks"), map_width) else return
-    draw_procession(pen, play.game.streets, play.runs, play.minute)
+    await keep_painted(document.element("canvas#marks"), map_width, pen => {
+      draw_procession(pen, play.game.streets, play.runs, play.minute)
+    })
   }
 
   <canvas id="marks" width="2200" height="1560" aria-hidden="true"></canvas>
@@ -161,7 +166,7 @@ view SurfaceKey() {
           width="112"
           height="44"
           aria-hidden="true"
-          on.mount={paint_sample(element, surface)}
+          on.mount={await paint_sample(element, surface)}
         ></canvas>
         <span>"{surface.label} " <b>{@cart.carries(surface).with_noun("tier", "tiers")}</b></span>
       </li>
@@ -171,5 +176,5 @@ view SurfaceKey() {
 
 fn paint_sample(canvas: HTMLCanvasElement, surface: Surface) {
   sample = Curve { start: Point(10.0, 11.0), control: Point(28.0, 11.0), end: Point(46.0, 11.0) }
-  draw_road(fresh_pen(canvas, 56.0) else return, sample, surface)
+  await keep_painted(canvas, 56.0, pen => draw_road(pen, sample, surface))
 }

@@ -1,7 +1,7 @@
 // Takes the desk's place on Saturday, to follow the carts and report what everyone earned.
 import browser
 import ../drawing/procession { draw_close_up }
-import ../drawing/shapes { fresh_pen }
+import ../drawing/shapes { keep_painted }
 import ../drawing/street_scene { scene_width }
 import ../play
 import ../rules/deliveries { earnings_of }
@@ -75,8 +75,9 @@ view CloseUp(run: Run) {
     restart on play.minute
 
     await next_draw()
-    pen = fresh_pen(document.element("canvas#close-up"), scene_width) else return
-    draw_close_up(pen, play.game.streets, run, play.minute)
+    await keep_painted(document.element("canvas#close-up"), scene_width, pen => {
+      draw_close_up(pen, play.game.streets, run, play.minute)
+    })
   }
 
   <figure class="close-up">
