@@ -411,7 +411,7 @@ pub spec fn are_the_weeks_cakes(deliveries: [Delivery], game: Game) -> Bool {
 // season has the old order, none of that rival's unsigned cakes has a lower full fee.
 pub spec fn passes_nobody_over(deliveries: [Delivery], game: Game) -> Bool {
   every wedding in game.weddings {
-    has_cake(wedding, deliveries) or every rival in [Shop.bruno, :odile] {
+    (any made in deliveries { made.wedding == wedding }) or every rival in [Shop.bruno, :odile] {
       every tiers: Tiers {
         trip = game.bakery(rival).trip(tiers, wedding.venue)
         if would_take(wedding, tiers) and is_possible(game.streets, trip) {
