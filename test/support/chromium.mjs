@@ -44,10 +44,9 @@ export async function withTab(work) {
   const server = createServer(serve).listen(0, "127.0.0.1")
   await once(server, "listening")
   const profile = mkdtempSync(join(tmpdir(), "cakes-"))
-  const flags = ["--headless", "--remote-debugging-pipe", `--user-data-dir=${profile}`, "--window-size=1280,900"]
 
-  // Chromium won't start its sandbox as root.
-  if (process.getuid?.() === 0) flags.push("--no-sandbox")
+  // Chromium's sandbox won't start as root or in most containers, and only this site is opened.
+  const flags = ["--headless", "--no-sandbox", "--remote-debugging-pipe", `--user-data-dir=${profile}`]
   const browser = spawn(program, flags, { stdio: ["ignore", "ignore", "ignore", "pipe", "pipe"] })
   const send = connect(browser)
   try {
