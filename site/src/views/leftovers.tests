@@ -1,6 +1,6 @@
 // The order in which the rivals take the weddings that are left, in new seasons and in old saves.
 import test_tabs { BrowserTab, css }
-import ../helpers { open_game, open_with, skip_to_report, skip_week }
+import ../helpers { open_game, open_with, purses, skip_to_report, skip_week }
 
 with test_tabs
 
@@ -60,4 +60,39 @@ test "an old season keeps its results, and its replay has the new order" {
   expect standings(tab) == ["Odile £11,096", "Bruno £10,179", "You £0"]
   tab.reload()
   expect standings(tab) == ["Odile £11,096", "Bruno £10,179", "You £0"]
+}
+
+// Who would sign what, without the minutes or the player's own cake.
+fn foretold(tab: BrowserTab) -> List<Text> {
+  tab.click("Diary")
+  tab.texts(css(".forecast p")).map(line => {
+    (cake, rest) = line.cut_text(" in ")
+    paving = rest?.cut_text(" minutes ").1?.cut_text(", against").0 else panic("nothing is signed")
+    "{cake} {paving}"
+  })
+}
+
+test "the diary of an old cutthroat save goes by the old order, and so does its Saturday" {
+  tab = open_with(`{"seed":5,"kind":"cutthroat","moves":["end_week","end_week"]}`)
+  expect foretold(tab) == [
+    "Bruno would sign Felix & Pearl at the Customs House, with 5 tiers and no paving",
+    "Odile would sign Lena & Greta at the Library, with 6 tiers after paving Almond Street",
+  ]
+  skip_week(tab)
+  tab.reload()
+  expect standings(tab) == ["Odile £1,516", "Bruno £1,226", "You £0"]
+  expect purses(tab) == ["£311 to spend", "£196 to spend"]
+}
+
+test "the same weeks of a new cutthroat season lead to other signings" {
+  tab = open_game(seed: 5, kind: :cutthroat)
+  for _ in 0..2 { skip_week(tab) }
+  expect foretold(tab) == [
+    "Bruno would sign Lena & Greta at the Library, with 5 tiers after paving Almond Street",
+    "Odile would sign Felix & Pearl at the Customs House, with 5 tiers and no paving",
+  ]
+  skip_week(tab)
+  tab.reload()
+  expect standings(tab) == ["Odile £1,516", "Bruno £1,288", "You £0"]
+  expect purses(tab) == ["£103 to spend", "£466 to spend"]
 }

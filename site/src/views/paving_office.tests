@@ -60,3 +60,17 @@ test "the surveyor puts the widest gains first, and then the cheapest" {
   expect tab.texts(css(".suggestions b"))
     == ["Pudding Lane", "Toll Street", "Gull Rise", "Cliff Path", "Herring Quay"]
 }
+
+test "with no wedding open, a paved street keeps its card, and the surveyor moves on" {
+  tab = open_game()
+  pave(tab, "Pudding Lane (cobbles)")
+  expect tab.texts(css(".sheet p"))
+    == ["This street is paved, and your cart can carry 6 tiers along it."]
+  expect tab.count(css(".sheet button")) == 0
+  tab.click("See the surveyor’s suggestions")
+  expect tab.texts(css(".suggestions b"))
+    == ["Gull Rise", "Cliff Path", "Encore Street", "Ink Street", "Pilgrim Way"]
+  expect tab.texts(css(".suggestions small")) == List.filled(5, "Taller cakes at 6 venues")
+  tab.click("Rivals")
+  expect tab.texts(css(".standings p")) == ["Bruno £0", "Odile £0", "You £0"]
+}

@@ -1,6 +1,8 @@
 import test_tabs { css }
 import ../drawing/geometry { balloon_position, position }
-import ../helpers { click_map, color, height_of, middle_of, open_game, point_on_map, wedding_of }
+import ../helpers {
+  click_map, color, colors, height_of, middle_of, open_game, point_on_map, wedding_of,
+}
 
 with test_tabs
 
@@ -61,4 +63,16 @@ test "a street that was chosen in the last week isn't marked beside the results"
   for step in ["Skip this week", "Skip it", "Skip ahead", "See the results"] { tab.click(step) }
   expect color(tab, "#marks", middle_of("Herring Quay")) == "clear"
   expect color(tab, "#marks", position(:ropeyard).plus(0.0, -22.0)) == "clear"
+}
+
+// A page test can't read a canvas's words, so test/street_label.mjs reads the label's.
+test "resting the pointer on a street marks and labels it, until the pointer leaves" {
+  tab = open_game()
+  pearl_and_label = [middle_of("Herring Quay"), middle_of("Herring Quay").plus(0.0, -37.0)]
+  expect colors(tab, "#marks", pearl_and_label) == ["clear", "clear"]
+  point_on_map(tab, middle_of("Herring Quay"))
+  expect colors(tab, "#marks", pearl_and_label) == ["#ffffff", "#43282b"]
+  expect tab.texts(css("[role=tab][aria-selected=true]")) == ["Weddings"]
+  tab.hover("How to play")
+  expect colors(tab, "#marks", pearl_and_label) == ["clear", "clear"]
 }

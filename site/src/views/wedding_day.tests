@@ -1,6 +1,6 @@
 import test_tabs { BrowserTab, css, wait }
 import ../drawing/geometry { position }
-import ../helpers { color, middle_of, open_game, plan_first_week, purse }
+import ../helpers { book_kit_and_dara, color, middle_of, open_game, plan_first_week, purse }
 
 with test_tabs
 
@@ -70,4 +70,30 @@ test "the cart is drawn setting out from the bakery, even on a street that's lis
   tab.click("Deliver!")
   donkey = position(:your_bakery).plus(-33.0, -10.0)
   expect color(tab, "#marks", donkey) == "#9b918d"
+}
+
+test "a double click on Skip ahead leaves the report open" {
+  tab = open_game()
+  book_kit_and_dara(tab)
+  tab.click("Deliver!")
+  tab.double_click("Skip ahead")
+  expect tab.is_visible("Not a crumb out of place!") and tab.is_visible("You earned £57.")
+  expect tab.is_visible("On to week 2")
+}
+
+test "with reduced motion, the finished report is shown at once" {
+  tab = open_game()
+  tab.set_reduced_motion(true)
+  book_kit_and_dara(tab)
+  tab.click("Deliver!")
+  expect tab.texts(css(".desk footer > *")) == ["You earned £57.", "On to week 2"]
+  expect Shop.all.map(shop => tab.texts(css(".arrivals .shop-{shop.name} > b")).join(" and "))
+    == ["£57", "£188 and £170", "£177 and £163"]
+}
+
+test "the close view follows Bruno's cart when the player's stays at home" {
+  tab = open_game()
+  for step in ["Skip this week", "Skip it"] { tab.click(step) }
+  expect tab.name_of(css("#close-up")) == "A cart with 3 tiers aboard"
+  expect tab.texts(css(".close-up figcaption")) == ["Butter Lane: flagstones, safe for 4"]
 }
