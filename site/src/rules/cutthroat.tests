@@ -1,4 +1,5 @@
 // Cutthroat seasons, played through the rules alone.
+import ./fixtures { street_id }
 import ./game { Game, Report }
 import ./signings { Signing }
 import ./town { Shop }
@@ -7,10 +8,6 @@ fn skipped(seed: Int, weeks: Int) -> Game {
   var game = Game(seed, kind: :cutthroat)
   for _ in 0..weeks { _ = game.end_week() }
   game
-}
-
-fn id_of(game: Game, name: Str) -> Int {
-  game.streets.find_where(street => street.name == name) else panic("there's no such street")
 }
 
 fn described(game: Game, signings: [Signing]) -> List<Text> {
@@ -33,7 +30,7 @@ test "the rivals sign after investing, the one who has taken less first, and del
   expect game.weddings.all(wedding => wedding.contract is none)
   report = game.end_week()
   expect report.investments
-    == [(:bruno, :buy(:driver)), (:odile, :pave(id_of(game, "Encore Street")))]
+    == [(:bruno, :buy(:driver)), (:odile, :pave(street_id("Encore Street")))]
   expect (game.odile.takings, game.bruno.takings) == (340, 358)
   expect described(game, report.signings) == [
     "Odile: Sailors’ Chapel, 5 in 3 to 4 in 8, £210 [Gull Rise]",
@@ -50,7 +47,7 @@ test "the rivals sign after investing, the one who has taken less first, and del
 
 test "a contract stands when the player could later beat it" {
   var game = skipped(25, 1)
-  expect game.pave(id_of(game, "Pudding Lane")) and not game.book(:wine_press, 3)
+  expect game.pave(street_id("Pudding Lane")) and not game.book(:wine_press, 3)
   report = game.end_week()
   expect cakes_of(:odile, report)[0] == "Wine Press 3, £156, earns £142"
   expect report.deliveries.first_where(made => made.wedding.venue == :wine_press)?.minutes == 24

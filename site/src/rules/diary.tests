@@ -1,5 +1,6 @@
 import random
-import ./carts { Tiers, Upgrade }
+import ./carts { Upgrade }
+import ./fixtures { book_tallest, street_id }
 import ./signings { signer_at }
 
 test "whatever the player does, the next week opens just as the diary last said" {
@@ -8,9 +9,7 @@ test "whatever the player does, the next week opens just as the diary last said"
   var game = Game(seed, kind: :cutthroat), rng = random.new(seed)
   while not game.is_over {
     _ = game.buy(Upgrade.all[rng.below(2)])
-    for wedding in rng.sample(game.weddings, 2) {
-      _ = game.book(wedding.venue, Tiers.of(game.survey().offer(:you, wedding)) else continue)
-    }
+    book_tallest(edit game, rng.sample(game.weddings, 2))
 
     street = rng.below(game.streets.size)
     told = signings_after_paving(game, street)
@@ -32,10 +31,7 @@ test "the signings that are told for going halves are those that follow" {
 
   // The player earns as they go, and tries a few streets each week until a rival agrees.
   while not game.is_over and not game.debtors.is_empty() {
-    for wedding in copy game.weddings {
-      _ = game.book(wedding.venue, Tiers.of(game.survey().offer(:you, wedding)) else continue)
-    }
-
+    book_tallest(edit game, copy game.weddings)
     var told: List<Signing>? = none
     for _ in 0..6 {
       (street, rival) = (rng.below(game.streets.size), Shop.all[rng.between(1, 2)])
@@ -53,8 +49,7 @@ test "the signings that are told for going halves are those that follow" {
 
 test "going halves can leave a rival too poor for the wedding that they would have signed" {
   game = Game(2, kind: :cutthroat)
-  almond = game.streets.find_where(street => street.name == "Almond Street")
-    else panic("there's no such street")
+  almond = street_id("Almond Street")
   usual = signings_after_paving(game, almond) else panic("the player can afford it")
   halves = signings_after_paving(game, almond, partner: :odile) else panic("Odile agrees")
   expect usual.map(signing => signing.theirs.wedding.couple) == ["Mabel & Tess", "Lena & Otto"]

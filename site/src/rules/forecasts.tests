@@ -1,4 +1,5 @@
 import random
+import ./fixtures { book_the_best }
 import ./weddings { grand_wedding }
 
 type Weeks = Int where 0 <= it <= 11
@@ -7,11 +8,7 @@ type Weeks = Int where 0 <= it <= 11
 fn after_saving(seed: Int, weeks: Weeks) -> Game {
   var game = Game(seed)
   for _ in 0..weeks {
-    survey = game.survey()
-    for wedding in game.weddings.sorted_by(wedding => -survey.offer(:you, wedding)) {
-      _ = game.book(wedding.venue, Tiers.of(survey.offer(:you, wedding)) else continue)
-    }
-
+    book_the_best(edit game)
     _ = game.end_week()
   }
 

@@ -1,4 +1,5 @@
 import ./carts { Surface }
+import ./fixtures { street_id }
 
 // Every street has the one surface, and each of three couples would like seven tiers.
 fn plain_game(surface: Surface, purse: Pounds = 1000) -> Game {
@@ -11,14 +12,10 @@ fn plain_game(surface: Surface, purse: Pounds = 1000) -> Game {
   }
 }
 
-fn Game.id_of(self, name: Str) -> Int {
-  @streets.find_where(street => street.name == name) else panic("there's no such street")
-}
-
 test "a cake over the limit can be booked once the way is paved" {
   var game = plain_game(:cobbles)
   expect not game.book(:market, 3)
-  expect game.pave(game.id_of("Pudding Lane"))
+  expect game.pave(street_id("Pudding Lane"))
   expect game.you.purse == 1000 - 190
   expect not game.book(:market, 7)
   expect game.book(:market, 6)
@@ -36,8 +33,8 @@ test "the oven bakes two cakes, and either can still be changed" {
 test "changing or canceling one booking leaves the other's agreed fee alone" {
   // Tar Alley lets Bruno match the four tiers, so a fresh quote would be only £150.
   var game = Game(2)
-  expect game.pave(game.id_of("Herring Quay")) and game.book(:fish_hall, 4)
-  expect game.pave(game.id_of("Tar Alley"))
+  expect game.pave(street_id("Herring Quay")) and game.book(:fish_hall, 4)
+  expect game.pave(street_id("Tar Alley"))
   expect game.book(:opera, 2) and game.book(:opera, 1) and game.cancel(:opera)
   expect game.book(:fish_hall, 4)
   expect game.weddings.filter_map(wedding => wedding.booking) == [Booking { tiers: 4, fee: 200 }]
@@ -45,13 +42,13 @@ test "changing or canceling one booking leaves the other's agreed fee alone" {
 
 test "a rival who gains pays part of the bill" {
   var game = plain_game(:cobbles)
-  expect game.pave(game.id_of("Tar Alley"))
+  expect game.pave(street_id("Tar Alley"))
   expect (game.you.purse, game.bruno.purse, game.odile.purse) == (1000 - 200, 350 - 25, 350)
 }
 
 test "nothing is bought twice, or on credit" {
   var game = plain_game(:cobbles, purse: 790)
-  lane = game.id_of("Pudding Lane")
+  lane = street_id("Pudding Lane")
   expect game.pave(lane) and not game.pave(lane)
   expect not game.pave(-1) and not game.pave(50)
   expect not game.buy(:springs) and game.buy(:driver)
@@ -60,12 +57,12 @@ test "nothing is bought twice, or on credit" {
 
 test "the week's end pays the fee and the tip, less the driver's cut" {
   var game = plain_game(:cobbles)
-  expect game.pave(game.id_of("Pudding Lane")) and game.buy(:driver) and game.book(:market, 7)
+  expect game.pave(street_id("Pudding Lane")) and game.buy(:driver) and game.book(:market, 7)
   report = game.end_week()
 
   // The fee is £1,100, and the three-minute trip earns a tip of 22%.
   expect report.deliveries.first_where(made => made.shop == :you)?.route
-    == [game.id_of("Pudding Lane")]
+    == [street_id("Pudding Lane")]
   expect game.you.takings == 1100 + 242 - 110
   expect game.you.purse == 1000 - 190 - 600 + 1232
   expect game.week == 2 and game.cakes_booked() == 0
@@ -91,7 +88,7 @@ fn signed_game() -> Game {
 
 test "a signed wedding can't be booked or canceled, whatever the player improves" {
   var game = signed_game()
-  expect game.pave(game.id_of("Herring Quay")) and game.buy(:driver)
+  expect game.pave(street_id("Herring Quay")) and game.buy(:driver)
   expect not game.book(:fish_hall, each(1..=7)) and not game.cancel(:fish_hall)
   expect game.book(:market, 4)
 }
@@ -124,12 +121,12 @@ fn Game.purses(self) -> (Int, Int, Int) { (@you.purse, @bruno.purse, @odile.purs
 
 test "a rival goes halves once, with the odd pound left to the player" {
   var game = Game(2, kind: each(Kind.all))
-  expect game.pave(game.id_of("Gull Rise"), partner: :odile)
+  expect game.pave(street_id("Gull Rise"), partner: :odile)
   expect game.purses() == (245, 350, 245) and game.debtors == [:bruno]
 
-  lane = game.id_of("Pudding Lane")
+  lane = street_id("Pudding Lane")
   expect game.refusal(lane, :odile) == :owes_nothing and not game.pave(lane, partner: :odile)
-  expect game.pave(game.id_of("Cooper Street"), partner: :bruno)
+  expect game.pave(street_id("Cooper Street"), partner: :bruno)
   expect game.purses() == (132, 238, 245) and game.debtors == []
   _ = game.end_week()
   expect game.debtors == []
@@ -137,7 +134,7 @@ test "a rival goes halves once, with the odd pound left to the player" {
 
 test "the other rival pays their usual share" {
   game = Game(25)
-  climb = game.id_of("Lemon Climb")
+  climb = street_id("Lemon Climb")
   expect game.bill(climb) == Bill { you: 220, bruno: 100, odile: 100 }
   expect game.bill(climb, partner: :bruno) == Bill { you: 110, bruno: 210, odile: 100 }
   expect game.bill(climb, partner: :odile) == Bill { you: 110, bruno: 100, odile: 210 }
@@ -145,7 +142,7 @@ test "the other rival pays their usual share" {
 
 test "a rival may spend their last pound on the half, but can't be a pound short" {
   var game = Game(2)
-  street = game.id_of("Cooper Street")
+  street = street_id("Cooper Street")
   game.bruno.purse = 111
   expect game.refusal(street, :bruno) == :too_dear and not game.pave(street, partner: :bruno)
   game.bruno.purse = 112
@@ -154,7 +151,7 @@ test "a rival may spend their last pound on the half, but can't be a pound short
 
 test "a rival who gains nothing won't go halves, and still owes the favor" {
   var game = Game(2)
-  rise = game.id_of("Gull Rise")
+  rise = street_id("Gull Rise")
   expect game.refusal(rise, :bruno) == :gains_nothing and not game.pave(rise, partner: :bruno)
   expect game == Game(2)
   expect game.pave(rise) and game.purses() == (210, 350, 280) and game.debtors == [:bruno, :odile]
@@ -162,7 +159,7 @@ test "a rival who gains nothing won't go halves, and still owes the favor" {
 
 test "a favor isn't used on a street that the player still can't afford" {
   var game = Game(2)
-  hill = game.id_of("Comet Hill")
+  hill = street_id("Comet Hill")
   game.you.purse = 199
   expect not game.pave(hill, partner: :odile) and game.debtors == [:bruno, :odile]
   game.you.purse = 200
@@ -171,6 +168,6 @@ test "a favor isn't used on a street that the player still can't afford" {
 
 test "nobody goes halves with themselves, or on a street that isn't there" {
   var game = Game(2)
-  expect not game.pave(game.id_of("Gull Rise"), partner: :you)
+  expect not game.pave(street_id("Gull Rise"), partner: :you)
   expect not game.pave(each(-1, 50), partner: :odile)
 }

@@ -1,8 +1,8 @@
 // Who gets the weddings that are left, written out again from the README's rule, and compared with
 // whole seasons of random moves.
 import random
+import ./fixtures { play_at_random }
 import ./game { Game, Kind }
-import ./signing_model { play_week }
 import ./town { Address, Shop }
 import ./weddings { Wedding, list_price }
 
@@ -55,7 +55,7 @@ test "each rival's cakes, and their order, are those of the plain rule" {
   (seed, kind) = (each(1..=20), each(Kind.all))
   var game = Game(seed, kind: kind), rng = random.new(seed)
   while not game.is_over {
-    if rng.below(3) > 0 { play_week(edit game, edit rng) }
+    if rng.below(3) > 0 { play_at_random(edit game, edit rng) }
     expected = rivals_cakes(game)
     cakes = game.end_week().deliveries.map(made => Cake {
       shop: made.shop,

@@ -1,9 +1,6 @@
-import ./carts { Cart, Surface }
+import ./carts { Cart }
+import ./fixtures { lane }
 import ./town { Address }
-
-fn lane(from: Address, to: Address, surface: Surface) -> Street {
-  Street { name: "", from, to, meters: 200, surface }
-}
 
 // Rubble that costs £180 to pave is all that's between Bruno and four venues.
 const lanes: List<Street> = [

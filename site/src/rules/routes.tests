@@ -1,10 +1,10 @@
-fn street(from: Address, to: Address) -> Street {
-  Street { name: "", from, to, meters: 100, surface: :brick }
-}
+import ./fixtures { lane }
 
 // The direct street is listed first, so the search has to go back and improve on it.
 fn to_castle(tolls: [Toll?]) -> Found? {
-  triangle = [street(:market, :castle), street(:castle, :opera), street(:opera, :market)]
+  triangle = [
+    lane(:market, :castle, :brick), lane(:castle, :opera, :brick), lane(:opera, :market, :brick),
+  ]
   cheapest_routes(triangle, tolls, :market)[Int(Address.castle)]
 }
 

@@ -1,21 +1,13 @@
 // Whole seasons, played by a simple strategy.
-import ./advice { advise }
 import ./bakeries { Bakery }
-import ./carts { Tiers, Upgrade }
+import ./carts { Upgrade }
+import ./fixtures { book_the_best }
 import ./game { Game }
 import ./honors { Rosette, has_won }
 import ./paving { with_paved }
 import ./streets { Street }
 import ./town { Shop, venues }
-import ./weddings { grand_wedding, list_price }
-
-fn book_the_best(edit game: Game) {
-  survey = game.survey()
-  for wedding in game.weddings.sorted_by(wedding => -survey.offer(:you, wedding)) {
-    tiers = Tiers.of(survey.offer(:you, wedding)) else continue
-    _ = game.book(wedding.venue, tiers)
-  }
-}
+import ./weddings { list_price }
 
 fn prospects(streets: [Street], bakery: Bakery) -> Int {
   reach = bakery.reach(streets)

@@ -2,7 +2,7 @@
 // and compared with whole seasons of random moves.
 import random
 import ./bakeries { Bakery }
-import ./carts { Tiers, Upgrade }
+import ./fixtures { play_at_random }
 import ./game { Game, Report }
 import ./roadworks { cheapest_cure }
 import ./streets { Street }
@@ -109,23 +109,12 @@ fn expect_signings(before: Game, after: Game, report: Report) {
   })
 }
 
-// The player books what they can and spends at random, so that the rivals are sometimes outdone.
-pub fn play_week(edit game: Game, edit rng: random.Rng) {
-  _ = game.buy(Upgrade.all[rng.below(2)])
-  for _ in 0..rng.below(4) { _ = game.pave(rng.below(game.streets.size)) }
-  survey = game.survey()
-  for wedding in game.weddings.sorted_by(listed => -survey.offer(:you, listed)) {
-    tiers = Tiers.of(survey.offer(:you, wedding)) else continue
-    expect not game.book(wedding.venue, tiers) or wedding.contract is none
-  }
-}
-
 test "every week's signings are those of the plain rules, and all arrive" {
   set_time_limit(3m)
   seed = each(1..=60)
   var game = Game(seed, kind: :cutthroat), rng = random.new(seed)
   while not game.is_over {
-    play_week(edit game, edit rng)
+    play_at_random(edit game, edit rng)
     before = copy game
     report = game.end_week()
     for wedding in before.weddings {

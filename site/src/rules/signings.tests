@@ -1,10 +1,6 @@
 import ./carts { Surface }
-import ./town { Address }
+import ./fixtures { lane }
 import ./weddings { Contract, grand_wedding }
-
-fn lane(from: Address, to: Address, surface: Surface, meters: Int = 200) -> Street {
-  Street { name: "", from, to, meters, surface }
-}
 
 fn wedding_at(venue: Address, wish: Tiers) -> Wedding { Wedding { couple: "", venue, wish } }
 
