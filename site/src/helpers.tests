@@ -1,7 +1,8 @@
-// Most page tests play in the town of seed 2, and their figures are worked out from its streets.
+// What the page tests share. Most play in town 2, whose streets their figures are worked out from.
 import json
 import test_tabs { BrowserTab, css, open_blank_tab, role }
 import ./drawing/geometry { Point, balloon_position, curve_of, map_width, position }
+import ./rules/fixtures { street_id }
 import ./rules/game { Kind }
 import ./rules/history { History, Move, new_season }
 import ./rules/streets { lay_streets }
@@ -56,9 +57,14 @@ pub fn wedding_of(couple: Str) -> Text { css(".heading", showing: couple) }
 
 pub fn height_of(tiers: Int) -> Text { css(".ladder b", text: "{tiers}") }
 
-pub fn pave(tab: BrowserTab, street: Str) {
+// The street is named as the page lists it, as in "Pudding Lane (cobbles)".
+pub fn choose_street(tab: BrowserTab, street: Str) {
   tab.click("Paving")
   tab.type("Street", street)
+}
+
+pub fn pave(tab: BrowserTab, street: Str) {
+  choose_street(tab, street)
   tab.click(css(".sheet .primary"))
 }
 
@@ -100,13 +106,19 @@ pub fn click_map(tab: BrowserTab, at: Point) {
   tab.pointer_up()
 }
 
-pub fn middle_of(name: Str) -> Point {
-  street =
-    lay_streets(2).first_where(laid => laid.name == name) else panic("there's no such street")
-  curve_of(street).at(0.5)
-}
+pub fn middle_of(name: Str) -> Point { curve_of(lay_streets(2)[street_id(name)]).at(0.5) }
 
-// Spends £345 on paving, and books three tiers at the Opera and six at the Fish Hall.
+pub fn paving(name: Str) -> Move { :pave(street_id(name)) }
+
+// These spend £345 on paving. Once the cakes are delivered there's £794 to spend, which is enough
+// to hire Marta. Bruno then hires a driver, and Odile paves Gull Rise.
+pub const first_week: List<Move> = [
+  paving("Pudding Lane"), paving("Herring Quay"), :book(:opera, 3), :book(:fish_hall, 6),
+]
+
+pub const to_second_week: List<Move> = first_week + [Move.end_week]
+
+// Makes the moves of `first_week` on the page.
 pub fn plan_first_week(tab: BrowserTab) {
   pave(tab, "Pudding Lane (cobbles)")
   pave(tab, "Herring Quay (cobbles)")

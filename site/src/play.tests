@@ -1,8 +1,8 @@
 import json
 import test_tabs { BrowserTab, css, open_blank_tab, open_tab, role }
 import ./helpers {
-  book_first_wedding, book_kit_and_dara, open_game, open_with, pave, plan_first_week, purse,
-  says_moves_were_lost, says_unsaved, skip_week,
+  book_first_wedding, book_kit_and_dara, choose_street, open_game, open_with, pave, plan_first_week,
+  purse, says_moves_were_lost, says_unsaved, skip_week,
 }
 
 with test_tabs
@@ -103,8 +103,7 @@ test "a reload while the carts are out pays for the week just once" {
 
 test "two tabs share one game, and can't spend the same money" {
   (first, second) = (open_game(), open_tab("/"))
-  second.click("Paving")
-  second.type("Street", "Toll Street (cobbles)")
+  choose_street(second, "Toll Street (cobbles)")
   pave(first, "Pudding Lane (cobbles)")
   expect second.is_disabled("Pave it for £200")
   pave(second, "Herring Quay (cobbles)")

@@ -1,6 +1,6 @@
 import test_tabs { BrowserTab, css, open_tab }
 import ./drawing/geometry { curve_of }
-import ./helpers { colors, open_game }
+import ./helpers { colors, open_game, skip_week }
 import ./rules/streets { lay_streets }
 
 with test_tabs
@@ -17,11 +17,6 @@ fn marked_streets(page: BrowserTab) -> List<Text> {
   names
 }
 
-fn skip_week(page: BrowserTab) {
-  for step in ["Skip this week", "Skip it", "Skip ahead"] { page.click(step) }
-  page.click(css(".desk footer .primary"))
-}
-
 type Choice = street | wedding
 type Ending = here | in_another_tab | new_game
 
@@ -29,10 +24,7 @@ test "nothing that was chosen in a week is still marked or open once that week i
   set_time_limit(5m)
   page = open_game(moves: List.filled(each(0, 11), :end_week))
   match each(Choice.street, Choice.wedding) {
-    :street => {
-      page.click("Paving")
-      page.type("Street", "Herring Quay (cobbles)")
-    }
+    :street => helpers.choose_street(page, "Herring Quay (cobbles)")
     :wedding => page.click(css(".weddings li:last-child .heading"))
   }
 

@@ -2,16 +2,15 @@
 import colors as color_math
 import math { tau }
 import test_tabs { BrowserTab, css }
-import ../helpers { colors, middle_of, open_game, pave }
+import ../helpers {
+  choose_street, colors, first_week, middle_of, open_game, pave, paving, to_second_week,
+}
 import ../rules/history { History, Move }
 
 with test_tabs
 
-// When this week ends, Bruno hires a driver and Odile paves Gull Rise.
-const first_week: List<Move> = [:pave(9), :pave(2), :book(:opera, 3), :book(:fish_hall, 6)]
-
 // After these, each shop has at least four different limits.
-const second_week: List<Move> = first_week + [:end_week, :pave(26), :pave(35)]
+const second_week: List<Move> = to_second_week + [paving("Barrel Run"), paving("Almond Street")]
 
 fn reach_after(moves: List<Move>, shop: Shop) -> Reach {
   History { seed: 2, moves }.replay().survey().of(shop)
@@ -54,7 +53,7 @@ test "the ground at every address has the chosen shop's shade, as the season goe
   show(tab, shop)
   expect_ground(tab, shop, first_week)
   for step in ["Deliver!", "Skip ahead", "On to week 2"] { tab.click(step) }
-  expect_ground(tab, shop, first_week + [:end_week])
+  expect_ground(tab, shop, to_second_week)
   for street in ["Barrel Run (cobbles)", "Almond Street (brick)"] { pave(tab, street) }
 
   expect_ground(tab, shop, second_week)
@@ -111,8 +110,7 @@ test "every disc has its limit's shade, and two digits look alike just when thei
 
 test "a marked street doesn't cover the digit at its end" {
   tab = open_game()
-  tab.click("Paving")
-  tab.type("Street", "Sandal Path (brick)")
+  choose_street(tab, "Sandal Path (brick)")
   expect colors(tab, "#marks", [middle_of("Sandal Path")]) == ["#ff8a3d"]
   expect colors(tab, "#marks", across_digit(:odile, :cloister)).count(seen => seen != "clear") == 0
 }

@@ -1,4 +1,3 @@
-import ./carts { Surface }
 import ./streets { lay_streets }
 
 // A short cobbled street leads from the market to the castle, and so does a long, smoother way.

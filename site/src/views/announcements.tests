@@ -1,13 +1,10 @@
 // What a screen reader says of the buttons.
 import random
 import test_tabs { BrowserTab, css, open_tab }
-import ../helpers { open_game, pave, wedding_of }
+import ../helpers { book_kit_and_dara, first_week, open_game, pave, to_second_week, wedding_of }
 import ../rules/history { Move }
 
 with test_tabs
-
-// These earn enough to hire Marta.
-const first_week: List<Move> = [:pave(9), :pave(2), :book(:opera, 3), :book(:fish_hall, 6)]
 
 fn names(tab: BrowserTab, selector: Str) -> List<Text> {
   tab.texts(css(selector)).map(shown => tab.name_of(css(selector, text: shown)))
@@ -34,7 +31,7 @@ test "a suggested street announces what it would gain" {
 
 test "what's announced keeps up with a booking and with paving" {
   tab = open_game()
-  for step in [wedding_of("Kit & Dara"), "Book 2 tiers"] { tab.click(step) }
+  book_kit_and_dara(tab)
   expect tab.name_of(wedding_of("Kit & Dara")) == "Kit & Dara, Opera, wants 3 tiers, £49 Booked 2"
   expect names(tab, ".ladder button")[2] == "3 tiers, £132, locked"
   pave(tab, "Pudding Lane (cobbles)")
@@ -44,7 +41,7 @@ test "what's announced keeps up with a booking and with paving" {
 }
 
 test "what's announced keeps up with an upgrade, even while the list is open" {
-  tab = open_game(moves: first_week + [Move.end_week])
+  tab = open_game(moves: to_second_week)
   tab.click(wedding_of("Basil & Felix"))
   expect names(tab, ".ladder button")[3] == "4 tiers, £100, locked"
   other = open_tab("/")

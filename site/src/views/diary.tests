@@ -1,7 +1,8 @@
 import test_tabs { BrowserTab, css, open_tab }
 import ../drawing/geometry { balloon_position }
 import ../helpers {
-  click_map, color, heart, height_of, middle_of, open_game, pave, purse, skip_to_report, wedding_of,
+  choose_street, click_map, color, heart, height_of, middle_of, open_game, pave, purse,
+  skip_to_report, wedding_of,
 }
 import ../rules/game { Kind }
 import ../rules/history { Move }
@@ -109,16 +110,14 @@ test "the diary says who would sign what, in words, in the list and on the map" 
 test "a friendly season foretells no signings, in the diary or before paving" {
   tab = open_diary(kind: :friendly)
   expect tab.count(css(".forecast, .at-risk")) == 0 and name_tag(tab, :dairy) == "clear"
-  tab.click("Paving")
-  tab.type("Street", "Almond Street (brick)")
+  choose_street(tab, "Almond Street (brick)")
   expect tab.is_visible("Pave it for £245") and tab.count(css(".forecast")) == 0
 }
 
 test "a street's signings are told before it's paid for, and the diary follows the paving" {
   tab = open_game(kind: :cutthroat)
   saved = tab.stored(:local, "season")
-  tab.click("Paving")
-  tab.type("Street", "Almond Street (brick)")
+  choose_street(tab, "Almond Street (brick)")
   told = forecast(tab)
   expect told[0].starts_with(
     "Odile would then sign Mabel & Tess at the Rose Garden, with 6 tiers in"
@@ -183,7 +182,6 @@ test "the diary says so when a rival would sign nothing" {
 
 test "no signings are foretold for paving in the last week" {
   tab = open_game(moves: List.filled(11, :end_week), kind: :cutthroat)
-  tab.click("Paving")
-  tab.type("Street", "Herring Quay (cobbles)")
+  choose_street(tab, "Herring Quay (cobbles)")
   expect not tab.is_disabled(css(".sheet .primary")) and tab.count(css(".forecast")) == 0
 }

@@ -1,6 +1,6 @@
 // Going halves on a street, through the page.
-import test_tabs { BrowserTab, css, open_blank_tab, open_tab }
-import ../helpers { open_game, purse, purses, skip_to_report, wedding_of }
+import test_tabs { BrowserTab, css, open_tab }
+import ../helpers { choose_street, open_game, open_with, purse, purses, skip_to_report, wedding_of }
 import ../rules/history { Move }
 
 with test_tabs
@@ -9,12 +9,6 @@ const ask_bruno = "Ask Bruno to go halves"
 const ask_odile = "Ask Odile to go halves"
 const both_owe = "Bruno and Odile each owe you a favor."
 const nobody_owes = "Nobody owes you a favor now."
-
-fn choose(tab: BrowserTab, street: Str) {
-  tab.click("Paving")
-  listed = tab.texts(css("#street option")).first_where(option => option.starts_with("{street} ("))
-  tab.type("Street", listed else panic("there's no such street"))
-}
 
 // The whole bill, and then Bruno's part, Odile's and the player's.
 fn parts(tab: BrowserTab) -> List<Text> { tab.texts(css(".bill li > b:last-child")) }
@@ -33,7 +27,7 @@ fn money(tab: BrowserTab) -> List<Text> {
 
 test "Odile goes halves on Gull Rise, and can't be asked again" {
   tab = open_game()
-  choose(tab, "Gull Rise")
+  choose_street(tab, "Gull Rise (rubble)")
   expect parts(tab) == ["£210", "£0", "£70", "£140"] and favors(tab) == both_owe
   tab.click(ask_odile)
   expect parts(tab) == ["£210", "£0", "£105", "£105"]
@@ -43,7 +37,7 @@ test "Odile goes halves on Gull Rise, and can't be asked again" {
   expect money(tab) == ["£350", "£245", "£245"]
   expect favors(tab) == "Only Bruno still owes you a favor."
 
-  choose(tab, "Pudding Lane")
+  choose_street(tab, "Pudding Lane (cobbles)")
   expect tab.is_disabled(ask_odile) and not tab.is_disabled(ask_bruno)
   expect parts(tab) == ["£190", "£0", "£63", "£127"] and reply(tab) == ""
 }
@@ -51,9 +45,9 @@ test "Odile goes halves on Gull Rise, and can't be asked again" {
 test "used favors stay used after a reload and in the next week, until a new game" {
   set_time_limit(2m)
   tab = open_game()
-  choose(tab, "Gull Rise")
+  choose_street(tab, "Gull Rise (rubble)")
   for step in [ask_odile, "Pave it for £105"] { tab.click(step) }
-  choose(tab, "Cooper Street")
+  choose_street(tab, "Cooper Street (rubble)")
   tab.click(ask_bruno)
   expect parts(tab) == ["£225", "£112", "£0", "£113"]
   tab.click("Pave it for £113")
@@ -62,7 +56,7 @@ test "used favors stay used after a reload and in the next week, until a new gam
   expect money(tab) == ["£238", "£245", "£132"] and favors(tab) == nobody_owes
   skip_to_report(tab)
   tab.click("On to week 2")
-  choose(tab, "Herring Quay")
+  choose_street(tab, "Herring Quay (cobbles)")
   expect favors(tab) == nobody_owes and tab.count(css(".terms")) == 0
   for step in ["New game", "Start over"] { tab.click(step) }
   expect favors(tab) == both_owe
@@ -71,15 +65,15 @@ test "used favors stay used after a reload and in the next week, until a new gam
 test "another street is on the usual terms, and a favor brings a dear one within reach" {
   set_time_limit(2m)
   tab = open_game()
-  choose(tab, "Gull Rise")
+  choose_street(tab, "Gull Rise (rubble)")
   tab.click(ask_odile)
-  choose(tab, "Cliff Path")
+  choose_street(tab, "Cliff Path (cobbles)")
   expect parts(tab) == ["£225", "£0", "£75", "£150"] and reply(tab) == ""
-  choose(tab, "Gull Rise")
+  choose_street(tab, "Gull Rise (rubble)")
   tab.click("Pave it for £140")
   expect favors(tab) == both_owe
 
-  choose(tab, "Comet Hill")
+  choose_street(tab, "Comet Hill (cobbles)")
   expect parts(tab) == ["£400", "£0", "£100", "£300"]
   expect tab.is_disabled("Pave it for £300") and tab.is_visible("You need £90 more.")
   tab.click(ask_odile)
@@ -90,7 +84,7 @@ test "another street is on the usual terms, and a favor brings a dear one within
 
 test "asking the other rival instead puts the first back on their usual share" {
   tab = open_game(seed: 25)
-  choose(tab, "Lemon Climb")
+  choose_street(tab, "Lemon Climb (rubble)")
   expect parts(tab) == ["£420", "£100", "£100", "£220"]
   tab.click(ask_bruno)
   expect parts(tab) == ["£420", "£210", "£100", "£110"]
@@ -102,10 +96,8 @@ test "asking the other rival instead puts the first back on their usual share" {
 }
 
 test "an older save has both favors, and a rival who's short of the half says so" {
-  tab = open_blank_tab()
-  tab.store(:local, "season", `{"seed":2,"kind":"friendly","moves":["end_week"]}`)
-  tab.visit("/")
-  choose(tab, "Cooper Street")
+  tab = open_with(`{"seed":2,"kind":"friendly","moves":["end_week"]}`)
+  choose_street(tab, "Cooper Street (rubble)")
   expect favors(tab) == both_owe and parts(tab) == ["£225", "£75", "£75", "£75"]
   tab.click(ask_bruno)
   expect reply(tab)
@@ -118,7 +110,7 @@ test "an older save has both favors, and a rival who's short of the half says so
 test "a rival spends their last pound on the half" {
   tab = open_game(moves: [:end_week], seed: 5)
   expect money(tab)[1] == "£112"
-  choose(tab, "Cliff Path")
+  choose_street(tab, "Cliff Path (rubble)")
   tab.click(ask_odile)
   expect parts(tab) == ["£225", "£75", "£112", "£38"]
   tab.click("Pave it for £38")
@@ -127,7 +119,7 @@ test "a rival spends their last pound on the half" {
 
 test "in a cutthroat season, the estimate tells the signings that follow on its terms" {
   tab = open_game(kind: :cutthroat)
-  choose(tab, "Almond Street")
+  choose_street(tab, "Almond Street (brick)")
   usual = tab.texts(css(".forecast p"))[0]
   expect usual.starts_with("Odile would then sign Mabel & Tess")
   expect usual.contains("after paving Petal Street,") and tab.is_visible("Pave it for £245")
@@ -151,7 +143,7 @@ test "in a cutthroat season, the estimate tells the signings that follow on its 
 
 test "a rival who gains nothing says so, and the street can be paved on the usual terms" {
   tab = open_game()
-  choose(tab, "Gull Rise")
+  choose_street(tab, "Gull Rise (rubble)")
   for step in [ask_odile, ask_bruno] { tab.click(step) }
   expect reply(tab)
     == "Bruno won’t go halves: “That street wouldn’t extend my reach.” These are the usual terms."
@@ -166,7 +158,7 @@ fn pressed(tab: BrowserTab) -> List<Text> { tab.texts(css(".terms [aria-pressed=
 
 test "a screen reader is told each answer, the parts that follow, and which terms are chosen" {
   tab = open_game(moves: [:pave(11)])
-  choose(tab, "Comet Hill")
+  choose_street(tab, "Comet Hill (cobbles)")
   usual = "Bruno would pay £0, Odile £100 and you £300, which is £90 more than you have."
   expect announced(tab) == [usual] and pressed(tab) == ["Usual terms"]
   expect tab.attribute(css(".terms"), "aria-describedby") == "favors"
@@ -182,7 +174,7 @@ test "a screen reader is told each answer, the parts that follow, and which term
 
 test "a screen reader is told the signings on the new terms" {
   tab = open_game(kind: :cutthroat)
-  choose(tab, "Almond Street")
+  choose_street(tab, "Almond Street (brick)")
   tab.click(ask_odile)
   expect announced(tab).size == 4
   expect announced(tab)[2].starts_with("Odile would still sign Ada & Edith")
@@ -191,7 +183,7 @@ test "a screen reader is told the signings on the new terms" {
 
 test "the terms fit a phone, and leave the price in sight on a laptop" {
   tab = open_game(kind: :cutthroat)
-  choose(tab, "Almond Street")
+  choose_street(tab, "Almond Street (brick)")
   tab.resize(1366, 768)
   (price, panel) = (tab.bounding_box("Pave it for £245"), tab.bounding_box(css(".scroller")))
   expect price.y + price.height <= panel.y + panel.height
@@ -203,7 +195,7 @@ test "the terms fit a phone, and leave the price in sight on a laptop" {
 test "asking is free, and the ask outlasts a look at the desk's other tabs" {
   tab = open_game()
   (saved, fees) = (tab.stored(:local, "season"), tab.texts(css(".weddings li")))
-  choose(tab, "Gull Rise")
+  choose_street(tab, "Gull Rise (rubble)")
   tab.click(ask_odile)
   expect money(tab) == ["£350", "£350", "£350"] and tab.stored(:local, "season") == saved
   tab.click("Weddings")
@@ -218,16 +210,16 @@ test "an ask isn't carried into the next week, or on to the next street for a we
   set_time_limit(2m)
   tab = open_game()
   if each(true, false) {
-    choose(tab, "Gull Rise")
+    choose_street(tab, "Gull Rise (rubble)")
     tab.click(ask_odile)
     skip_to_report(tab)
     tab.click("On to week 2")
-    choose(tab, "Gull Rise")
+    choose_street(tab, "Gull Rise (rubble)")
   } else {
     tab.click(wedding_of("Kit & Dara"))
-    choose(tab, "Gull Rise")
+    choose_street(tab, "Gull Rise (rubble)")
     for step in [ask_odile, "Pave it for £105"] { tab.click(step) }
-    choose(tab, "Pudding Lane")
+    choose_street(tab, "Pudding Lane (cobbles)")
   }
 
   expect pressed(tab) == ["Usual terms"] and reply(tab) == ""
@@ -235,8 +227,8 @@ test "an ask isn't carried into the next week, or on to the next street for a we
 
 test "two tabs can't use the same favor" {
   (first, second) = (open_game(), open_tab("/"))
-  for (tab, street) in [(first, "Gull Rise"), (second, "Comet Hill")] {
-    choose(tab, street)
+  for (tab, street) in [(first, "Gull Rise (rubble)"), (second, "Comet Hill (cobbles)")] {
+    choose_street(tab, street)
     tab.click(ask_odile)
   }
 
@@ -249,10 +241,10 @@ test "two tabs can't use the same favor" {
 
 test "a rival who has agreed thinks again when another tab drains their purse" {
   (first, second) = (open_game(moves: [:end_week], seed: 5), open_tab("/"))
-  choose(first, "Cliff Path")
+  choose_street(first, "Cliff Path (rubble)")
   first.click(ask_odile)
   expect first.is_visible("Pave it for £38")
-  choose(second, "Comet Hill")
+  choose_street(second, "Comet Hill (rubble)")
   second.click(css(".sheet .primary"))
   expect reply(first).starts_with("Odile won’t go halves: “I have £12, and the half is £112.”")
   expect parts(first) == ["£225", "£75", "£12", "£138"] and favors(first) == both_owe

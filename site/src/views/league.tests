@@ -1,5 +1,5 @@
 import test_tabs { BrowserTab, css, open_tab, wait }
-import ../helpers { height_of, open_game, pave, skip_to_report }
+import ../helpers { height_of, open_game, pave, paving, skip_to_report }
 import ../rules/history { Move }
 import ../rules/streets { lay_streets }
 
@@ -23,7 +23,8 @@ test "the table gives each shop's limit at a venue" {
 test "an idle season is lost, and the same town can be tried again" {
   tab = open_game(moves: List.filled(11, Move.end_week))
   expect tab.texts(css(".best"))[0] == "Out of reach"
-  for step in ["Skip this week", "Skip it", "Skip ahead", "See the results"] { tab.click(step) }
+  skip_to_report(tab)
+  tab.click("See the results")
   expect tab.has_text(css(".day"), "takes the cake") and tab.count(css(".won")) == 0
   expect tab.texts(css(".standings p"))[2] == "You £0"
   for step in ["Replay this town", "Start over"] { tab.click(step) }
@@ -36,12 +37,6 @@ test "the results name the winner, and a rival's cake for the Countess wins the 
   expect tab.texts(css(".day")) == ["Odile takes the cake"] and tab.count(css(".won")) == 0
   expect tab.texts(css(".standings p")) == ["Odile £15,212", "Bruno £8,648", "You £0"]
   expect tab.has_text(css(".summary"), "You delivered 0 cakes,")
-}
-
-fn paving(name: Str) -> Move {
-  :pave(
-    lay_streets(2).find_where(street => street.name == name) else panic("there's no such street")
-  )
 }
 
 // Each row is a week in town 2, which ends with its deliveries.

@@ -1,14 +1,12 @@
-import test_tabs { BrowserTab, css, open_blank_tab, open_tab }
-import ../helpers { open_game }
+import test_tabs { BrowserTab, css, open_tab }
+import ../helpers { open_game, open_with }
 
 with test_tabs
 
 fn kind_in(tab: BrowserTab) -> Text { tab.texts(css(".kind")).join("") }
 
 test "a first visit is friendly, and so is a save from before there was a choice" {
-  tab = open_blank_tab()
-  tab.store(:local, "season", each(none, some(`{"seed":2,"moves":["end_week"]}`)))
-  tab.visit("/")
+  tab = open_with(each(none, some(`{"seed":2,"moves":["end_week"]}`)))
   expect kind_in(tab) == "Friendly season" and tab.stored(:local, "season.unread") is none
 }
 

@@ -1,5 +1,5 @@
 import test_tabs { css }
-import ../helpers { ground, height_of, open_game, pave, purse, wedding_of }
+import ../helpers { choose_street, ground, height_of, open_game, pave, purse, wedding_of }
 
 with test_tabs
 
@@ -24,8 +24,7 @@ test "paving costs what the estimate says, and changes the map and the fees" {
 
 test "a rival who gains splits the bill" {
   tab = open_game()
-  tab.click("Paving")
-  tab.type("Street", "Tar Alley (rubble)")
+  choose_street(tab, "Tar Alley (rubble)")
   expect tab.texts(css(".bill li > b:last-child")) == ["£225", "£50", "£0", "£175"]
   tab.type("Street", "Encore Street (rubble)")
   expect tab.texts(css(".bill small"))

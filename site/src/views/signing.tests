@@ -1,6 +1,8 @@
 // What the page shows of the rivals' signings, on Saturday and in the week after.
-import test_tabs { BrowserTab, css, open_blank_tab }
-import ../helpers { color, heart, middle_of, open_game, pave, purses, skip_to_report, wedding_of }
+import test_tabs { css }
+import ../helpers {
+  color, heart, middle_of, open_game, open_with, pave, purses, skip_to_report, wedding_of,
+}
 
 with test_tabs
 
@@ -92,9 +94,7 @@ test "there's no news of signings in a friendly season, or after the last week" 
 }
 
 test "a save from before there were signings plays as it did" {
-  tab = open_blank_tab()
-  tab.store(:local, "season", `{"seed":2,"moves":["end_week"]}`)
-  tab.visit("/")
+  tab = open_with(`{"seed":2,"moves":["end_week"]}`)
   expect tab.is_visible("Friendly season") and tab.count(css(".signed")) == 0
   expect purses(tab)[1] == "£445 to spend"
   tab.click("Paving")

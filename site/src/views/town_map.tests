@@ -1,7 +1,8 @@
 import test_tabs { css }
 import ../drawing/geometry { balloon_position, position }
 import ../helpers {
-  click_map, color, colors, height_of, middle_of, open_game, point_on_map, wedding_of,
+  click_map, color, colors, height_of, middle_of, open_game, point_on_map, skip_to_report,
+  wedding_of,
 }
 
 with test_tabs
@@ -60,7 +61,8 @@ test "a street that was chosen in the last week isn't marked beside the results"
   tab = open_game(moves: List.filled(11, :end_week))
   click_map(tab, middle_of("Herring Quay"))
   expect color(tab, "#marks", middle_of("Herring Quay")) == "#ff8a3d"
-  for step in ["Skip this week", "Skip it", "Skip ahead", "See the results"] { tab.click(step) }
+  skip_to_report(tab)
+  tab.click("See the results")
   expect color(tab, "#marks", middle_of("Herring Quay")) == "clear"
   expect color(tab, "#marks", position(:ropeyard).plus(0.0, -22.0)) == "clear"
 }

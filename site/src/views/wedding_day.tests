@@ -1,4 +1,4 @@
-import test_tabs { BrowserTab, css, wait }
+import test_tabs { css, wait }
 import ../drawing/geometry { position }
 import ../helpers { book_kit_and_dara, color, middle_of, open_game, plan_first_week, purse }
 

@@ -1,14 +1,9 @@
 import test_tabs { BrowserTab, css }
-import ../helpers { ground, height_of, open_game, pave, purse, wedding_of }
+import ../helpers { ground, height_of, open_game, pave, purse, to_second_week, wedding_of }
 import ../rules/history { Move }
 import ../rules/town { Address, Shop }
 
 with test_tabs
-
-// Paving Pudding Lane and Herring Quay, and delivering two cakes, leaves £794 to spend.
-const to_second_week: List<Move> = [
-  :pave(9), :pave(2), :book(:opera, 3), :book(:fish_hall, 6), :end_week,
-]
 
 fn fees(tab: BrowserTab) -> List<Text> { tab.texts(css(".ladder small")) }
 
