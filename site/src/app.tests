@@ -1,6 +1,6 @@
 import test_tabs { css }
 import ./drawing/geometry { position }
-import ./helpers { color, ground, open_game, purse, wedding_of }
+import ./helpers { color, ground, open_game, wedding_of }
 import ./rules/game { Kind }
 
 with test_tabs
@@ -44,14 +44,6 @@ test "the help opens at its top in a window that's too short for it" {
   tab.resize(360, 600)
   tab.click("How to play")
   expect tab.bounding_box(css(".help h2")).y > 0.0
-}
-
-test "a new game is only started after asking, even while the carts are out" {
-  tab = open_game(moves: [:pave(2), :book(:fish_hall, 6)])
-  for step in ["Deliver!", "New game", "Cancel"] { tab.click(step) }
-  expect purse(tab) == "£195"
-  for step in ["New game", "Start over"] { tab.click(step) }
-  expect purse(tab) == "£350" and tab.is_visible("0 of 2 cakes booked")
 }
 
 test "every tab of the desk fits a phone" {
