@@ -119,14 +119,14 @@ pub fn worth(survey: Survey, wedding: Wedding, earlier: [Delivery]) -> Pounds {
     every tiers: Tiers {
       is_in_reach = tiers <= survey.of(rival).at(wedding.venue)
       if cakes_from(rival, earlier) < 2 and is_in_reach and would_take(wedding, tiers) {
-        result >= wedding.fee(tiers, 0) > 0
+        result >= wedding.full_fee(tiers) > 0
       }
     }
   }
 
   brunos = offer_if_free(:bruno, survey.bruno, wedding, earlier)
   odiles = offer_if_free(:odile, survey.odile, wedding, earlier)
-  wedding.fee(Tiers.of(max(brunos, odiles)) else return 0, 0)
+  wedding.full_fee(Tiers.of(max(brunos, odiles)) else return 0)
 }
 
 // A wedding that the player leaves goes to the rival with the taller cake. If their cakes match,

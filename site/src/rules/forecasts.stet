@@ -60,7 +60,7 @@ pub spec fn explains(
   wedding: Wedding,
   tiers: Tiers,
 ) -> Bool {
-  full_fee = wedding.fee(tiers, 0)
+  full_fee = wedding.full_fee(tiers)
   best.rival != :you
     and best.offer == survey.offer(best.rival, wedding)
     and best.offer == max(survey.offer(:bruno, wedding), survey.offer(:odile, wedding))

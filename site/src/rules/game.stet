@@ -361,7 +361,7 @@ pub fn Game.deliveries(self) -> List<Delivery> {
     cake = rival_delivery(@streets, @bruno, @odile, wedding, deliveries) else never
     prove cake.shop != :you and wedding.booking is none
     prove every made in deliveries { made.wedding.venue != wedding.venue }
-    prove wedding.fee(cake.tiers, 0) == worth(survey, wedding, deliveries)
+    prove wedding.full_fee(cake.tiers) == worth(survey, wedding, deliveries)
     prove @order == :ranked_once or is_richest(cake, deliveries, survey, @weddings)
     deliveries.push(cake)
   }
@@ -417,7 +417,7 @@ pub spec fn passes_nobody_over(deliveries: [Delivery], game: Game) -> Bool {
         if would_take(wedding, tiers) and is_possible(game.streets, trip) {
           cakes_from(rival, deliveries) == 2 and every made in deliveries {
             if made.shop == rival and made.wedding.contract is none and game.order != :ranked_once {
-              made.wedding.fee(made.tiers, 0) >= wedding.fee(tiers, 0)
+              made.wedding.full_fee(made.tiers) >= wedding.full_fee(tiers)
             }
           }
         }
@@ -436,7 +436,7 @@ spec fn is_richest(
   every wedding in weddings {
     has_cake(wedding, deliveries) or every tiers: Tiers {
       if would_take(wedding, tiers) and tiers <= survey.of(made.shop).at(wedding.venue) {
-        made.wedding.fee(made.tiers, 0) >= wedding.fee(tiers, 0)
+        made.wedding.full_fee(made.tiers) >= wedding.full_fee(tiers)
       }
     }
   }

@@ -41,7 +41,7 @@ pub fn Survey.quote(self, wedding: Wedding, tiers: Tiers) -> Booking? {
 
   // No couple pays more than the full fee for a new contract, or less than half of it.
   claim if result is some(booking) and wedding.booking?.tiers != tiers {
-    0 < wedding.fee(tiers, 0) / 2 <= booking.fee <= wedding.fee(tiers, 0)
+    0 < wedding.full_fee(tiers) / 2 <= booking.fee <= wedding.full_fee(tiers)
   }
 
   // Asking again for the cake that's booked never changes its fee.

@@ -81,7 +81,7 @@ fn bid(streets: [Street], rival: Bakery, you: Bakery, wedding: Wedding, tiers: T
   if works.price > 0 and works.price > rival.purse - reserve { return none }
 
   paved = with_all_paved(streets, works.too_rough)
-  theirs = deliver(paved, rival, wedding, Booking { tiers, fee: wedding.fee(tiers, 0) })
+  theirs = deliver(paved, rival, wedding, Booking { tiers, fee: wedding.full_fee(tiers) })
   yours = best_cake(paved, you, wedding)
   if yours is some(cake) and (tiers, cake.minutes) <= (cake.tiers, theirs.minutes) { return none }
   Signing { theirs, yours, paved: works.too_rough, bill: works.price }
@@ -94,7 +94,7 @@ pub spec fn is_fair(signing: Signing, streets: [Street], rival: Bakery, you: Bak
   not wedding.is_grand
     and wedding.contract is none
     and would_take(wedding, theirs.tiers)
-    and theirs.fee == wedding.fee(theirs.tiers, 0)
+    and theirs.fee == wedding.full_fee(theirs.tiers)
     and is_well_driven(theirs, paved, rival)
     and is_best_cake(signing.yours, paved, you, wedding)
     and beats_every_cake(theirs, paved, you)

@@ -58,9 +58,13 @@ pub fn standing(tiers: Tiers, other_offer: Limit) -> Standing {
   if tiers > other_offer { :tallest } else if tiers == other_offer { :matched } else { :beaten }
 }
 
+// What the couple pay for this cake when no other shop can match it.
+pub fn Wedding.full_fee(self, tiers: Tiers) -> Pounds {
+  if @is_grand { grand_fee } else { list_price(tiers) * @venue.neighborhood.generosity / 100 }
+}
+
 pub fn Wedding.fee(self, tiers: Tiers, other_offer: Limit) -> Pounds {
-  usual = list_price(tiers) * @venue.neighborhood.generosity / 100
-  (if @is_grand { grand_fee } else { usual }) * standing(tiers, other_offer).percent / 100
+  @full_fee(tiers) * standing(tiers, other_offer).percent / 100
 }
 
 // A couple takes any cake up to their wish, but the Countess takes only what she wished for.

@@ -9,4 +9,5 @@ test "fees rise up the hill, and a matched cake loses a quarter" {
   expect wedding.fee(4, 1) == 200 and wedding.fee(4, 4) == 150
   expect Wedding { ..wedding, venue: :orangery }.fee(7, 1) == 1700
   expect grand_wedding.fee(7, 1) == 4000
+  expect wedding.full_fee(4) == 200 and grand_wedding.full_fee(7) == 4000
 }
