@@ -35,7 +35,7 @@ pub fn advise(game: Game, wedding: Wedding, tiers: Tiers) -> Advice {
   }
 
   if game.survey().quote(wedding, tiers) is some(booking) {
-    return :ready(deliver(game.streets, game.you, wedding, booking))
+    return :ready(deliver(game.streets, game.you, wedding, tiers, booking.fee))
   }
 
   works =

@@ -6,7 +6,7 @@ import ./reach { Limit, Reach, is_possible, is_quickest, minutes_along, quickest
 import ./routes { Route }
 import ./streets { Street }
 import ./town { Shop }
-import ./weddings { Booking, Wedding, would_take }
+import ./weddings { Wedding, would_take }
 
 // A couple tips one percent of the fee for each minute by which the cake beats this time.
 pub const tipping_minutes = 25
@@ -57,20 +57,26 @@ pub spec fn pay_due(shop: Shop, deliveries: [Delivery]) -> Int {
   deliveries.sum(delivery => if delivery.shop == shop { pay_for(delivery) } else { 0 })
 }
 
-pub fn deliver(streets: [Street], bakery: Bakery, wedding: Wedding, booking: Booking) -> Delivery {
-  proved require is_possible(streets, bakery.trip(booking.tiers, wedding.venue))
+pub fn deliver(
+  streets: [Street],
+  bakery: Bakery,
+  wedding: Wedding,
+  tiers: Tiers,
+  fee: Pounds,
+) -> Delivery {
+  proved require is_possible(streets, bakery.trip(tiers, wedding.venue))
   claim result.shop == bakery.shop and result.cart == bakery.cart and result.wedding == wedding
-  claim result.tiers == booking.tiers and result.fee == booking.fee
-  claim is_quickest(streets, bakery.trip(booking.tiers, wedding.venue), result.route)
+  claim result.tiers == tiers and result.fee == fee
+  claim is_quickest(streets, bakery.trip(tiers, wedding.venue), result.route)
   claim result.minutes == minutes_along(streets, result.route)
 
-  found = quickest_route(streets, bakery.trip(booking.tiers, wedding.venue)) else never
+  found = quickest_route(streets, bakery.trip(tiers, wedding.venue)) else never
   Delivery {
     shop: bakery.shop,
     cart: bakery.cart,
     wedding,
-    tiers: booking.tiers,
-    fee: booking.fee,
+    tiers,
+    fee,
     route: found.route,
     minutes: found.cost,
   }
@@ -151,7 +157,7 @@ pub fn rival_delivery(
   odiles = offer_if_free(odile.shop, odile.reach(streets), wedding, earlier)
   winner = if (brunos, odile.takings) >= (odiles, bruno.takings) { bruno } else { odile }
   tiers = try Tiers.of(max(brunos, odiles))
-  deliver(streets, winner, wedding, Booking { tiers, fee: wedding.fee(tiers, min(brunos, odiles)) })
+  deliver(streets, winner, wedding, tiers, wedding.fee(tiers, min(brunos, odiles)))
 }
 
 fn offer_if_free(rival: Shop, reach: Reach, wedding: Wedding, earlier: [Delivery]) -> Limit {

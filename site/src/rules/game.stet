@@ -15,9 +15,7 @@ import ./rivals { Investment, invest, is_accounted_for, streets_after }
 import ./signings { Signing, choose_signing, is_fair }
 import ./streets { Street, lay_streets }
 import ./town { Address, Shop }
-import ./weddings {
-  Booking, Contract, Wedding, Week, announce, have_own_venues, last_week, would_take,
-}
+import ./weddings { Contract, Wedding, Week, announce, have_own_venues, last_week, would_take }
 
 const starting_purse = 350
 
@@ -171,7 +169,7 @@ pub spec fn can_book(game: Game, venue: Address, tiers: Tiers) -> Bool {
   }
 }
 
-// The wedding at this venue gets the contract that was quoted for it, and nothing else changes.
+// The wedding at this venue gets the booking that was quoted for it, and nothing else changes.
 pub spec fn is_booked_as_quoted(after: Game, before: Game, venue: Address, tiers: Tiers) -> Bool {
   differs_in_one_booking(after, before, venue) and every at, wedding in before.weddings {
     if wedding.venue == venue {
@@ -389,11 +387,11 @@ fn Game.agreed_deliveries(self) -> List<Delivery> {
     }
 
     if wedding.booking is some(booking) {
-      deliveries.push(deliver(@streets, @you, wedding, booking))
+      deliveries.push(deliver(@streets, @you, wedding, booking.tiers, booking.fee))
     } else if wedding.contract is some(contract) {
       prove cakes_from(contract.rival, deliveries) <= 1
-      agreed = Booking { tiers: contract.tiers, fee: contract.fee }
-      deliveries.push(deliver(@streets, @bakery(contract.rival), wedding, agreed))
+      rival = @bakery(contract.rival)
+      deliveries.push(deliver(@streets, rival, wedding, contract.tiers, contract.fee))
     }
   }
 

@@ -1,5 +1,6 @@
 import ./carts { Surface }
 import ./fixtures { street_id }
+import ./weddings { Booking }
 
 // Every street has the one surface, and each of three couples would like seven tiers.
 fn plain_game(surface: Surface, purse: Pounds = 1000) -> Game {
@@ -108,7 +109,7 @@ test "the rival with lower takings signs first, and Bruno does on a tie" {
   var game = Game { seed: 2, kind: :cutthroat, streets: lay_streets(2) }
   for (shop, fee) in [(Shop.bruno, 100 + lead), (Shop.odile, 100)] {
     // So slow a cake gets no tip.
-    cake = deliver(game.streets, game.bakery(shop), announce(2, 1)[0], Booking { tiers: 1, fee })
+    cake = deliver(game.streets, game.bakery(shop), announce(2, 1)[0], 1, fee)
     game.delivered.push(Delivery { ..cake, minutes: 25 })
     if shop == :bruno { game.bruno.earn(fee) } else { game.odile.earn(fee) }
   }

@@ -32,14 +32,14 @@ pub fn Survey.fee(self, wedding: Wedding, tiers: Tiers) -> Pounds {
   wedding.fee(tiers, @offer(@challenger(wedding), wedding))
 }
 
-// The contract that the couple would sign with the player. There's none for a cake that's taller
-// than they wished for, or than can arrive.
+// The booking that the couple would agree to. There's none for a cake that's taller than they
+// wished for, or than can arrive.
 pub fn Survey.quote(self, wedding: Wedding, tiers: Tiers) -> Booking? {
   claim if result is some(booking) { booking.tiers == tiers <= @you.at(wedding.venue) }
   claim if tiers == @offer(:you, wedding) { result is not none }
   claim (result is not none) == (tiers <= @you.at(wedding.venue) and would_take(wedding, tiers))
 
-  // No couple pays more than the full fee for a new contract, or less than half of it.
+  // No couple pays more than the full fee for a new booking, or less than half of it.
   claim if result is some(booking) and wedding.booking?.tiers != tiers {
     0 < wedding.full_fee(tiers) / 2 <= booking.fee <= wedding.full_fee(tiers)
   }

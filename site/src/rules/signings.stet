@@ -9,7 +9,7 @@ import ./roadworks { cheapest_cure, is_cure, price_of_all }
 import ./routes { Route }
 import ./streets { Street }
 import ./town { Address, Shop }
-import ./weddings { Booking, Wedding, would_take }
+import ./weddings { Wedding, would_take }
 
 pub data Cake { tiers: Tiers, minutes: Int }
 
@@ -81,7 +81,7 @@ fn bid(streets: [Street], rival: Bakery, you: Bakery, wedding: Wedding, tiers: T
   if works.price > 0 and works.price > rival.purse - reserve { return none }
 
   paved = with_all_paved(streets, works.too_rough)
-  theirs = deliver(paved, rival, wedding, Booking { tiers, fee: wedding.full_fee(tiers) })
+  theirs = deliver(paved, rival, wedding, tiers, wedding.full_fee(tiers))
   yours = best_cake(paved, you, wedding)
   if yours is some(cake) and (tiers, cake.minutes) <= (cake.tiers, theirs.minutes) { return none }
   Signing { theirs, yours, paved: works.too_rough, bill: works.price }

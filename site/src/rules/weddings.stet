@@ -10,7 +10,7 @@ const weddings_a_week = 6
 
 pub type Week = Int where 1 <= it <= last_week
 
-// A booking is a contract, so its fee stays as it was agreed.
+// The cake that the player has agreed to bring. Its fee stays as it was agreed.
 pub data Booking { tiers: Tiers, fee: Pounds }
 
 // What a rival has signed for, in a cutthroat season.
