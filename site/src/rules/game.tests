@@ -69,17 +69,6 @@ test "the week's end pays the fee and the tip, less the driver's cut" {
   expect game.week == 2 and game.cakes_booked() == 0
 }
 
-test "the rivals take the weddings that are left, two each at most" {
-  deliveries = plain_game(:brick).deliveries()
-  expect deliveries.map(made => (made.shop, made.tiers)) == [(:bruno, 3), (:bruno, 3), (:odile, 3)]
-}
-
-test "the rivals pass over the poorest weddings" {
-  // Neither can bring more than two tiers to the Opera or the Fish Hall, which are listed first.
-  taken = Game(2).deliveries().map(made => made.wedding.venue)
-  expect taken == [:cloister, :bandstand, :dairy, :villa_rosa]
-}
-
 // Bruno has signed the Fish Hall, whose couple pay the least, for a cake that he could now better.
 fn signed_game() -> Game {
   var game = Game { ..plain_game(:brick), kind: :cutthroat }
@@ -92,14 +81,6 @@ test "a signed wedding can't be booked or canceled, whatever the player improves
   expect game.pave(street_id("Herring Quay")) and game.buy(:driver)
   expect not game.book(:fish_hall, each(1..=7)) and not game.cancel(:fish_hall)
   expect game.book(:market, 4)
-}
-
-test "a signed cake goes as it was agreed, and is one of its rival's two" {
-  cakes =
-    signed_game().deliveries().map(made => (made.shop, made.wedding.venue, made.tiers, made.fee))
-
-  // The rivals match at the Dairy. Bruno's oven is then full, so Odile gets the Market's full fee.
-  expect cakes == [(:bruno, :fish_hall, 2, 60), (:bruno, :dairy, 3, 117), (:odile, :market, 3, 132)]
 }
 
 test "the rival with lower takings signs first, and Bruno does on a tie" {

@@ -3,10 +3,9 @@
 import json { Json }
 import ./bakeries { can_afford }
 import ./carts { Tiers, Upgrade }
-import ./deliveries { Order }
 import ./game {
-  Game, Kind, Report, are_the_weeks_cakes, can_book, can_cancel, can_pave, is_a_week_later,
-  is_booked_as_quoted, is_canceled, is_paved_as_billed, is_all_as_reported, is_upgraded,
+  Game, Kind, Order, Report, are_the_weeks_cakes, can_book, can_cancel, can_pave, is_a_week_later,
+  is_all_as_reported, is_booked_as_quoted, is_canceled, is_paved_as_billed, is_upgraded,
   takes_nothing_away,
 }
 import ./town { Address, Shop }

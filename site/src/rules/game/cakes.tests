@@ -1,4 +1,4 @@
-import ./fixtures { lane }
+import ../fixtures { lane }
 
 const wedding = Wedding { couple: "", venue: :ropeyard, wish: 7 }
 const bruno = Bakery { shop: :bruno, purse: 0 }
@@ -29,4 +29,23 @@ test "a rival whose oven is full neither takes the wedding nor lowers the other'
 
   both_full = [odiles, odiles] + List.filled(2, brunos else never)
   expect rival_delivery(streets, bruno, odile, wedding, both_full) is none
+}
+
+test "the rivals take the weddings that are left, two each at most" {
+  deliveries = plain_game(:brick).deliveries()
+  expect deliveries.map(made => (made.shop, made.tiers)) == [(:bruno, 3), (:bruno, 3), (:odile, 3)]
+}
+
+test "the rivals pass over the poorest weddings" {
+  // Neither can bring more than two tiers to the Opera or the Fish Hall, which are listed first.
+  taken = Game(2).deliveries().map(made => made.wedding.venue)
+  expect taken == [:cloister, :bandstand, :dairy, :villa_rosa]
+}
+
+test "a signed cake goes as it was agreed, and is one of its rival's two" {
+  cakes =
+    signed_game().deliveries().map(made => (made.shop, made.wedding.venue, made.tiers, made.fee))
+
+  // The rivals match at the Dairy. Bruno's oven is then full, so Odile gets the Market's full fee.
+  expect cakes == [(:bruno, :fish_hall, 2, 60), (:bruno, :dairy, 3, 117), (:odile, :market, 3, 132)]
 }
