@@ -8,7 +8,7 @@ import ./paving {
   with_all_paved, with_paved,
 }
 import ./quotes { Survey }
-import ./reach { Limit, Reach, is_possible }
+import ./reach { Limit, is_possible }
 import ./rivals { Investment, invest, is_accounted_for, streets_after }
 import ./signings { Signing, choose_signing, is_fair }
 import ./streets { Street, lay_streets }

@@ -2,8 +2,8 @@
 // for go first, and the rivals then fill their ovens from the weddings that are left over.
 part of game
 
-// How the weddings that are left over are ranked. `ranked_once` goes by what either rival could
-// bring, even one whose oven is full, and is only kept so that older saves replay as they were.
+// How the weddings that are left over are ranked. Every new season goes `one_at_a_time`, and
+// `ranked_once` is only kept so that older saves replay as they were.
 pub type Order = ranked_once | one_at_a_time
 
 // The deliveries that would be made if the week ended now.
@@ -27,7 +27,8 @@ pub fn Game.deliveries(self) -> List<Delivery> {
 
     decreases 2 * cakes_a_week - cakes_from(:bruno, deliveries) - cakes_from(:odile, deliveries)
 
-    cake = rival_delivery(@streets, @bruno, @odile, wedding, deliveries) else never
+    offers = open_offers(survey, wedding, deliveries)
+    cake = rival_delivery(@streets, @bruno, @odile, wedding, offers) else never
     prove cake.shop != :you and wedding.booking is none
     prove every made in deliveries { made.wedding.venue != wedding.venue }
     prove wedding.full_fee(cake.tiers) == worth(survey, wedding, deliveries)
@@ -95,7 +96,12 @@ fn next_leftover(
     not has_cake(wedding, earlier) and worth(survey, wedding, earlier) > 0
   })
 
-  open.max_by(wedding => worth(survey, wedding, if order == :ranked_once { [] } else { earlier }))
+  match order {
+    :one_at_a_time => open.max_by(wedding => worth(survey, wedding, earlier))
+
+    // This counts a rival whose oven is full, so the other may pass over a richer wedding.
+    :ranked_once => open.max_by(wedding => all_offers(survey, wedding).best_fee(wedding))
+  }
 }
 
 fn has_cake(wedding: Wedding, deliveries: [Delivery]) -> Bool {
@@ -113,39 +119,59 @@ fn worth(survey: Survey, wedding: Wedding, earlier: [Delivery]) -> Pounds {
     }
   }
 
-  brunos = offer_if_free(:bruno, survey.bruno, wedding, earlier)
-  odiles = offer_if_free(:odile, survey.odile, wedding, earlier)
-  wedding.full_fee(Tiers.of(max(brunos, odiles)) else return 0)
+  open_offers(survey, wedding, earlier).best_fee(wedding)
 }
 
-// A wedding that the player leaves goes to the rival with the taller cake. If their cakes match,
-// it goes to the one who has had the worse season.
+// The tallest cake that each rival would bring to one wedding, or 0 if they have none to offer.
+data Offers { bruno: Limit, odile: Limit }
+
+fn Offers.best_fee(self, wedding: Wedding) -> Pounds {
+  wedding.full_fee(Tiers.of(max(@bruno, @odile)) else return 0)
+}
+
+fn all_offers(survey: Survey, wedding: Wedding) -> Offers {
+  Offers { bruno: survey.offer(:bruno, wedding), odile: survey.offer(:odile, wedding) }
+}
+
+// A rival whose oven is full offers nothing.
+fn open_offers(survey: Survey, wedding: Wedding, earlier: [Delivery]) -> Offers {
+  claim every (rival, offer) in [(Shop.bruno, result.bruno), (Shop.odile, result.odile)] {
+    if offer > 0 {
+      would_take(wedding, offer) and cakes_from(rival, earlier) < cakes_a_week
+    }
+  }
+
+  var offers = all_offers(survey, wedding)
+  if is_oven_full(:bruno, earlier) { offers.bruno = 0 }
+  if is_oven_full(:odile, earlier) { offers.odile = 0 }
+  offers
+}
+
+fn is_oven_full(rival: Shop, earlier: [Delivery]) -> Bool {
+  earlier.count(made => made.shop == rival) >= cakes_a_week
+}
+
+// The wedding goes to the rival with the taller offer. If their offers match, it goes to the one
+// who has had the worse season, or to Bruno on a tie.
 fn rival_delivery(
   streets: [Street],
   bruno: Bakery,
   odile: Bakery,
   wedding: Wedding,
-  earlier: [Delivery],
+  offers: Offers,
 ) -> Delivery? {
-  claim if result is some(delivery) {
-    delivery.wedding == wedding
-      and (is_well_driven(delivery, streets, bruno) or is_well_driven(delivery, streets, odile))
+  proved require offers.bruno == 0 or is_possible(streets, bruno.trip(offers.bruno, wedding.venue))
+  proved require offers.odile == 0 or is_possible(streets, odile.trip(offers.odile, wedding.venue))
+  claim if result is some(made) {
+    made.wedding == wedding
+      and ((is_well_driven(made, streets, bruno) and made.tiers == offers.bruno)
+        or (is_well_driven(made, streets, odile) and made.tiers == offers.odile))
   }
 
-  claim if result is some(delivery) {
-    would_take(wedding, delivery.tiers) and cakes_from(delivery.shop, earlier) < cakes_a_week
-  }
-
-  brunos = offer_if_free(bruno.shop, bruno.reach(streets), wedding, earlier)
-  odiles = offer_if_free(odile.shop, odile.reach(streets), wedding, earlier)
-  winner = if (brunos, odile.takings) >= (odiles, bruno.takings) { bruno } else { odile }
-  tiers = try Tiers.of(max(brunos, odiles))
-  deliver(streets, winner, wedding, tiers, wedding.fee(tiers, min(brunos, odiles)))
-}
-
-fn offer_if_free(rival: Shop, reach: Reach, wedding: Wedding, earlier: [Delivery]) -> Limit {
-  if earlier.count(delivery => delivery.shop == rival) >= cakes_a_week { return 0 }
-  wedding.offer(reach.at(wedding.venue))
+  is_brunos = (offers.bruno, odile.takings) >= (offers.odile, bruno.takings)
+  tiers = try Tiers.of(max(offers.bruno, offers.odile))
+  fee = wedding.fee(tiers, min(offers.bruno, offers.odile))
+  deliver(streets, if is_brunos { bruno } else { odile }, wedding, tiers, fee)
 }
 
 pub spec fn are_the_weeks_cakes(deliveries: [Delivery], game: Game) -> Bool {
