@@ -9,13 +9,9 @@ pub fn Game.has_room_for(self, wedding: Wedding) -> Bool {
 }
 
 pub fn Game.book(edit self, venue: Address, tiers: Tiers) -> Bool {
-  claim result or identical(self, old self)
-  claim if result {
-    any wedding in @weddings { wedding.venue == venue and wedding.booking?.tiers == tiers }
-  }
-
   claim result == can_book(old self, venue, tiers)
   claim if result { is_booked_as_quoted(self, old self, venue, tiers) }
+  claim result or identical(self, old self)
 
   at = @weddings.find_where(wedding => wedding.venue == venue) else return false
   booking = @survey().quote(@weddings[at], tiers) else return false

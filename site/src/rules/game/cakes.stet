@@ -8,10 +8,7 @@ pub type Order = ranked_once | one_at_a_time
 
 // The deliveries that would be made if the week ended now.
 pub fn Game.deliveries(self) -> List<Delivery> {
-  claim every wedding in @weddings { is_kept(wedding, result) }
-  claim every delivery in result { is_well_driven(delivery, @streets, @bakery(delivery.shop)) }
-  claim are_all_wanted(result, @weddings)
-  claim passes_nobody_over(result, self)
+  claim are_the_weeks_cakes(result, self)
 
   survey = @survey()
   var deliveries = @agreed_deliveries()
@@ -174,6 +171,7 @@ fn rival_delivery(
   deliver(streets, if is_brunos { bruno } else { odile }, wedding, tiers, fee)
 }
 
+// All that has to be true of the cakes that go out when this game's week ends.
 pub spec fn are_the_weeks_cakes(deliveries: [Delivery], game: Game) -> Bool {
   are_all_wanted(deliveries, game.weddings)
     and passes_nobody_over(deliveries, game)

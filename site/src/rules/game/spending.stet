@@ -2,15 +2,13 @@
 part of game
 
 pub fn Game.pave(edit self, id: Int, partner: Shop? = none) -> Bool {
+  claim result == can_pave(old self, id, partner)
+  claim if result { is_paved_as_billed(self, old self, id, partner) }
   claim result or identical(self, old self)
-  claim @weddings == old @weddings
+
+  // Rivals contribute only when the paving extends their reach.
   claim if @bruno.purse != old @bruno.purse { extends_reach(old @streets, id, old @bruno) }
   claim if @odile.purse != old @odile.purse { extends_reach(old @streets, id, old @odile) }
-  claim if result {
-    @streets == with_paved(old @streets, id)
-      and @you.purse + @bruno.purse + @odile.purse + paving_price((old @streets)[id])
-        == old (@you.purse + @bruno.purse + @odile.purse)
-  }
 
   // A rival pays over a third of the bill only by being rid of their favor.
   claim every rival in [Shop.bruno, :odile] {
@@ -19,9 +17,6 @@ pub fn Game.pave(edit self, id: Int, partner: Shop? = none) -> Bool {
       (old @debtors).has(rival) and not @debtors.has(rival)
     }
   }
-
-  claim result == can_pave(old self, id, partner)
-  claim if result { is_paved_as_billed(self, old self, id, partner) }
 
   if not 0 <= id < @streets.size or @streets[id].surface == :paved { return false }
   if partner is some(rival) and @refusal(id, rival) is not none { return false }
@@ -75,10 +70,9 @@ proof fn still_honored(weddings: [Wedding], after: [Street], before: [Street], b
 }
 
 pub fn Game.buy(edit self, upgrade: Upgrade) -> Bool {
-  claim result or identical(self, old self)
-  claim @weddings == old @weddings
   claim result == can_afford(old @you, upgrade)
   claim if result { is_upgraded(self, old self, upgrade) }
+  claim result or identical(self, old self)
 
   @you.buy(upgrade)
 }

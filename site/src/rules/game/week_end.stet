@@ -9,16 +9,18 @@ pub data Report {
 }
 
 pub fn Game.end_week(edit self) -> Report {
+  claim are_the_weeks_cakes(result.deliveries, old self)
+  claim is_all_as_reported(self, old self, result)
+  claim is_a_week_later(self, old self)
+
+  // These follow from the above, but they are SPEC.md's own rules. Quoted cakes are delivered,
+  // drivers take the quickest route that's smooth enough, and the rivals' paving spoils no street.
   claim every wedding in old @weddings { is_kept(wedding, result.deliveries) }
   claim every delivery in result.deliveries {
     is_well_driven(delivery, old @streets, (old self).bakery(delivery.shop))
   }
 
-  claim are_all_wanted(result.deliveries, old @weddings)
-  claim passes_nobody_over(result.deliveries, old self)
   claim is_as_smooth(@streets, old @streets)
-  claim is_all_as_reported(self, old self, result)
-  claim is_a_week_later(self, old self)
 
   var report = @settle_week()
   if @kind == :friendly or @is_over { return report }
