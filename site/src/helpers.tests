@@ -15,8 +15,15 @@ pub fn open_with(save: Str?) -> BrowserTab {
   tab
 }
 
+// A new season, with the new order, in which these moves have been made.
+pub fn season_after(moves: List<Move>, seed: Int = 2, kind: Kind = :friendly) -> History {
+  var season = new_season(seed, kind)
+  for move in moves { season.add(move) }
+  season
+}
+
 pub fn open_game(moves: List<Move> = [], seed: Int = 2, kind: Kind = :friendly) -> BrowserTab {
-  open_with(json.encode(History { ..new_season(seed, kind), moves }))
+  open_with(json.encode(season_after(moves, seed: seed, kind: kind)))
 }
 
 fn map_scale(tab: BrowserTab) -> F64 { tab.bounding_box(css("#town")).width / map_width }

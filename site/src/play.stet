@@ -3,7 +3,7 @@ import json
 import storage
 import ./rules/diary { signings_ahead, weddings_ahead }
 import ./rules/game { Game, Kind, Report }
-import ./rules/history { History, Move, make_move, new_season }
+import ./rules/history { History, Move, make_move, new_season, no_season }
 import ./rules/timetable { last_minute, schedule }
 
 const minutes_a_second = 3.0
@@ -14,7 +14,7 @@ pub data Saturday { town: Game, report: Report }
 
 // A slot whose save has failed stops following the other tabs, so this one only writes. Its default
 // is no town's, since a slot won't save its own default over damaged text.
-live slot = storage.slot(save_key, History { seed: -1 }, shows_notice: false)
+live slot = storage.slot(save_key, no_season, shows_notice: false)
 live other_tabs = storage.watch(save_key, on.outside_change: follow_other_tab())
 
 var first_town = new_town(:friendly)
@@ -103,7 +103,7 @@ pub fn make(move: Move) -> ignorable Bool {
   true
 }
 
-fn record(move: Move) { @history.moves.push(move) }
+fn record(move: Move) { @history.add(move) }
 
 // This is `make(:end_week)`, but it keeps the report to show.
 pub fn end_week() {

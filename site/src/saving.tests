@@ -4,7 +4,7 @@ import random
 import test_tabs { BrowserTab, css, open_blank_tab, open_tab, role }
 import ./helpers {
   book_first_wedding, book_kit_and_dara, choose_street, open_game, open_with, pave, plan_first_week,
-  purse, says_moves_were_lost, says_unsaved, skip_week,
+  purse, says_moves_were_lost, says_unsaved, season_after, skip_week,
 }
 import ./rules/carts { Tiers }
 import ./rules/history { History, Move }
@@ -53,12 +53,16 @@ test "a reload shows the season that was last shown, however that came about" {
   expect season_in(tab) == shown
 }
 
+fn old_order_save(seed: Int, moves: List<Move>) -> Text {
+  json.encode(season_after(moves, seed: seed)).replace("one_at_a_time", "ranked_once")
+}
+
 test "opening the game leaves any save that can be read just as it was" {
   set_time_limit(2m)
   save = each(
-    json.encode(History { seed: 2 }),
-    json.encode(History { seed: 2, moves: [:pave(9), :pave(99), :end_week] }),
-    json.encode(History { seed: 3, moves: List.filled(12, :end_week) }),
+    old_order_save(2, []),
+    old_order_save(2, [:pave(9), :pave(99), :end_week]),
+    old_order_save(3, List.filled(12, :end_week)),
     `{ "seed": 2, "from_a_later_version": true }`,
   )
   tab = open_with(save)
@@ -86,12 +90,10 @@ test "every kind of move is saved once, in order, and a reload shows the same ga
   }
 
   for step in ["Cart", "Hire for £600", "Weddings"] { tab.click(step) }
-  moves: List<Move> = [
-    :pave(9), :pave(2), :book(:opera, 3), :book(:fish_hall, 6), :cancel(:fish_hall),
-    :book(:fish_hall, 6), :end_week, :buy(:driver),
-  ]
   expect tab.stored(:local, "season")
-    == json.encode(History { seed: 2, order: :one_at_a_time, moves })
+    == `{"seed":2,"kind":"friendly","order":"one_at_a_time","moves":[`
+      + `{"pave":9},{"pave":2},{"book":["opera",3]},{"book":["fish_hall",6]},`
+      + `{"cancel":"fish_hall"},{"book":["fish_hall",6]},"end_week",{"buy":"driver"}]}`
 
   shown = tab.texts(css(".figures dd, .weddings li"))
   tab.reload()
@@ -256,12 +258,13 @@ test "whatever two tabs do, no saved move is lost, and each says what it hasn't 
     } else {
       // The tabs book different weddings, so their seasons can be told apart.
       move = if step == 1 { end_week(seat) } else { change_booking(seat, 3 * at + rng.below(3)) }
-      seats[at].season.moves.push(move)
+      seats[at].season.add(move)
       seats[at].has_lost_moves = false
       if not is_full {
         edit other = seats[1 - at]
         if other.season != saved { (other.has_lost_moves, losses) = (true, losses + 1) }
-        other.season = History { ..seat.season, moves: seat.season.moves + [move] }
+        other.season = seat.season
+        other.season.add(move)
         expect stored_in(tab).moves.starts_with(saved.moves)
         saved = other.season
       }
@@ -278,7 +281,8 @@ test "a tab that missed another's saves doesn't write over them" {
   tab.set_storage_full(each(false, true))
   book_kit_and_dara(tab)
   tab.set_storage_full(false)
-  later = History { ..stored_in(tab), moves: stored_in(tab).moves + [:end_week] }
+  var later = stored_in(tab)
+  later.add(:end_week)
   tab.store(:local, "season", json.encode(later), is_heard: false)
   pave(tab, "Pudding Lane (cobbles)")
   expect stored_in(tab) == later

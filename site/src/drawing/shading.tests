@@ -3,9 +3,10 @@ import colors as color_math
 import math { tau }
 import test_tabs { BrowserTab, css }
 import ../helpers {
-  choose_street, colors, first_week, middle_of, open_game, pave, paving, to_second_week,
+  choose_street, colors, first_week, middle_of, open_game, pave, paving, season_after,
+  to_second_week,
 }
-import ../rules/history { History, Move }
+import ../rules/history { Move }
 
 with test_tabs
 
@@ -13,7 +14,7 @@ with test_tabs
 const second_week: List<Move> = to_second_week + [paving("Barrel Run"), paving("Almond Street")]
 
 fn reach_after(moves: List<Move>, shop: Shop) -> Reach {
-  History { seed: 2, moves }.replay().survey().of(shop)
+  season_after(moves).replay().survey().of(shop)
 }
 
 // The shades for one tier up to seven.

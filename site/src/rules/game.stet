@@ -24,8 +24,8 @@ pub type Kind = friendly | cutthroat
 
 pub type Game {
   pub readonly seed: Int,
-  pub readonly kind: Kind = :friendly,
-  pub readonly order: Order = :one_at_a_time,
+  pub readonly kind: Kind,
+  pub readonly order: Order,
   pub readonly week: Week = 1,
   pub readonly is_over: Bool = false,
   pub readonly streets: List<Street>,
@@ -111,6 +111,7 @@ pub spec fn contracts_of(shop: Shop, weddings: [Wedding]) -> Int {
   weddings.count(wedding => wedding.contract?.rival == shop)
 }
 
+// The defaults are those of a first visit. Only the replay of an older save passes another order.
 pub fn Game.new(seed: Int, kind: Kind = :friendly, order: Order = :one_at_a_time) -> Game {
   claim result.order == order
   claim result.debtors.has(:bruno) and result.debtors.has(:odile)

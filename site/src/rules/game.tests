@@ -5,7 +5,7 @@ import ./carts { Surface }
 fn plain_game(surface: Surface, purse: Pounds = 1000) -> Game {
   venues: List<Address> = [:market, :fish_hall, :dairy]
   Game {
-    seed: 1,
+    ..Game(1),
     streets: lay_streets(1).map(street => Street { ..street, surface }),
     weddings: venues.map(venue => Wedding { couple: "", venue, wish: 7 }),
     you: Bakery { shop: :you, purse },

@@ -18,15 +18,19 @@ pub type Move =
   | end_week
   | go_halves(Int, Shop)
 
-// The defaults are for saves from before there was more than one kind or order.
-pub data History {
-  seed: Int,
-  kind: Kind = :friendly,
-  order: Order = :ranked_once,
-  moves: List<Move> = [],
+// The defaults are for reading saves from before there was more than one kind or order. Other
+// modules can only begin a History with `new_season`, so none gets the old order by accident.
+pub type History {
+  pub readonly seed: Int,
+  pub readonly kind: Kind = :friendly,
+  pub readonly order: Order = :ranked_once,
+  pub readonly moves: List<Move> = [],
 }
 
 pub History is Json
+
+// This stands in where a History is needed and there is none. No town is given this seed.
+pub const no_season = History { seed: -1 }
 
 pub fn new_season(seed: Int, kind: Kind) -> History {
   claim result.seed == seed and result.kind == kind and result.moves == []
@@ -34,6 +38,8 @@ pub fn new_season(seed: Int, kind: Kind) -> History {
 
   History { seed, kind, order: :one_at_a_time }
 }
+
+pub fn History.add(edit self, move: Move) { @moves.push(move) }
 
 // Returns false if the rules refuse the move.
 pub fn make_move(edit game: Game, move: Move) -> Bool {

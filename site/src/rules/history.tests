@@ -4,6 +4,7 @@ import ./town { venues }
 test "a saved move that the rules refuse is left out" {
   game = History {
     seed: 2,
+    order: each(Order.all),
     moves: [:book(:opera, 7), :pave(99), :buy(:springs), :book(:opera, 2)],
   }.replay()
 
@@ -14,6 +15,7 @@ test "a save can't use a favor twice, or get one from a rival who'd refuse" {
   // Bruno gains nothing by Gull Rise, which is street 11. Street 9 is Pudding Lane.
   game = History {
     seed: 2,
+    order: each(Order.all),
     moves: [
       :go_halves(11, :bruno), :go_halves(11, :you), :go_halves(11, :odile), :go_halves(9, :odile),
     ],
@@ -28,8 +30,13 @@ test "a save from before there were favors paves on the usual terms, and has bot
   expect (game.you.purse, game.odile.purse) == (210, 280) and game.debtors == [:bruno, :odile]
 }
 
+test "only a save that names no order has the old one" {
+  expect json.decode<History>(`{"seed":2}`).replay().order == :ranked_once
+  expect json.decode<History>(json.encode(new_season(2, :friendly))).replay() == Game(2)
+}
+
 test "nothing can be done once the season is over" {
-  var game = History { seed: 2, moves: List.filled(12, :end_week) }.replay()
+  var game = History { seed: 2, order: each(Order.all), moves: List.filled(12, :end_week) }.replay()
   expect game.is_over and not make_move(edit game, :pave(0)) and not make_move(edit game, :end_week)
 }
 
@@ -51,7 +58,7 @@ fn expect_any_season_to_replay(seed: Int, kind: Kind) {
   var rng = random.new(seed), game = Game(seed, kind: kind), history = new_season(seed, kind)
   while not game.is_over {
     move = any_move(game, edit rng)
-    if make_move(edit game, move) { history.moves.push(move) }
+    if make_move(edit game, move) { history.add(move) }
   }
 
   for rival in [Shop.bruno, :odile] {

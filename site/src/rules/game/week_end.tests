@@ -17,7 +17,7 @@ test "the rival with lower takings signs first, and Bruno does on a tie" {
   lead = each(-1, 0, 1)
 
   // This week has no weddings, so the takings stay as they are set here.
-  var game = Game { seed: 2, kind: :cutthroat, streets: lay_streets(2) }
+  var game = Game { ..Game(2, kind: :cutthroat), weddings: [] }
   for (shop, fee) in [(Shop.bruno, 100 + lead), (Shop.odile, 100)] {
     // So slow a cake gets no tip.
     cake = deliver(game.streets, game.bakery(shop), announce(2, 1)[0], 1, fee)
