@@ -2,15 +2,11 @@
 import json
 import storage
 import ./rules/diary { signings_ahead, weddings_ahead }
-import ./rules/game { Game, Kind, Report }
+import ./rules/game { Game, Kind }
 import ./rules/history { History, Move, make_move, new_season, no_season }
-import ./rules/timetable { last_minute, schedule }
+import ./saturday { Saturday }
 
-const minutes_a_second = 3.0
 const save_key = "season"
-
-// A week is settled the moment that it ends. Its wedding day is then shown in the town as it was.
-pub data Saturday { town: Game, report: Report }
 
 // A slot whose save has failed stops following the other tabs, so this one only writes. Its default
 // is no town's, since a slot won't save its own default over damaged text.
@@ -24,18 +20,15 @@ var saved = read_save()
 
 var history = @saved else @first_town
 var latest = @history.replay()
-pub var saturday: Saturday? = none
-pub var minute = 0.0
 
 // Whether this tab has dropped its unsaved moves for another's season, and has made none since.
 pub var has_lost_moves = false
 
-pub live game = @saturday?.town else @latest
+// A week is settled the moment that it ends, but the page shows it until its Saturday is over.
+pub live game = saturday.shown?.town else @latest
 pub live survey = @game.survey()
 pub live next_weddings = weddings_ahead(@game)
 pub live next_signings = signings_ahead(@game)
-pub live runs = schedule(@saturday?.report.deliveries else [])
-pub live are_carts_out = @minute < last_minute(@runs)
 
 // A first town that nobody has touched is no loss, even if it couldn't be saved.
 pub live has_unsaved_moves = @history != (@saved else @first_town)
@@ -45,7 +38,7 @@ tested claim @saved == @history or @slot.found == @history
 
 // On Saturday the diary is still that of the week that ended, and the rivals sign just what it
 // said.
-tested claim if @saturday is some(day) { day.report.signings == @next_signings }
+tested claim if saturday.shown is some(day) { day.report.signings == @next_signings }
 
 fn new_town(kind: Kind) -> History { new_season(Random.below(1_000_000), kind) }
 
@@ -82,7 +75,7 @@ fn follow_other_tab() {
 fn resume(from: History) {
   @history = from
   @latest = from.replay()
-  @saturday = none
+  saturday.leave()
 }
 
 pub fn start_again(kind: Kind) { resume(new_town(kind)) }
@@ -113,25 +106,6 @@ pub fn end_week() {
 
   if @latest.is_over { return }
   town = copy @latest
-  @saturday = Saturday { town, report: @latest.end_week() }
+  saturday.begin(Saturday { town, report: @latest.end_week() })
   record(:end_week)
-  @minute = 0.0
-  if Window.matches_media("(prefers-reduced-motion: reduce)") { hurry_carts() }
-}
-
-pub fn hurry_carts() { @minute = last_minute(@runs) }
-
-pub fn leave_saturday() { @saturday = none }
-
-task drive {
-  run while @are_carts_out
-
-  var last_frame = await Window.next_frame()
-  loop {
-    now = await Window.next_frame()
-
-    // A hidden tab gets no frames, so a long gap counts as a short one.
-    @minute += min(now - last_frame, 250.0) / 1000.0 * minutes_a_second
-    last_frame = now
-  }
 }

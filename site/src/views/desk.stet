@@ -3,6 +3,7 @@ import widgets/dialog
 import widgets/tabs
 import ../play
 import ../rules/bakeries { cakes_a_week }
+import ../saturday
 import ../selection { Tab }
 import ./diary { Diary }
 import ./league { League, Results }
@@ -15,8 +16,8 @@ import ./wedding_list { WeddingList }
 pub view Desk() {
   <section class="desk" aria-label="Your desk" tabindex="-1">
     <SaveNotice/>
-    if play.saturday is some(saturday) {
-      <WeddingDay report={saturday.report}/>
+    if saturday.shown is some(day) {
+      <WeddingDay report={day.report}/>
     } else if play.game.is_over {
       <Results on.again={ask_to_play_again(value)}/>
     } else {

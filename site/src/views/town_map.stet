@@ -15,6 +15,7 @@ import ../play
 import ../rules/carts { Surface, most_tiers }
 import ../rules/signings { signer_at }
 import ../rules/town { Shop }
+import ../saturday
 import ../selection
 
 var shown = Shop.you
@@ -23,13 +24,13 @@ pub view TownMap() {
   <section class="town" aria-label="The town">
     <ShadingKey/>
     <div class="map-notice" role="status">
-      if selection.is_looking_ahead and play.saturday is none {
+      if selection.is_looking_ahead and saturday.shown is none {
         <p>"Next week’s weddings"</p>
       }
     </div>
     <Zoomable label="The town" class="map" most={3.0}>
       <div class="layers">
-        <TownLayer/>if play.saturday is none { <MarksLayer/> } else { <CartsLayer/> }
+        <TownLayer/>if saturday.shown is none { <MarksLayer/> } else { <CartsLayer/> }
       </div>
     </Zoomable>
     <SurfaceKey/>
@@ -85,11 +86,11 @@ view MarksLayer() {
 
 view CartsLayer() {
   task paint {
-    restart on play.minute
+    restart on saturday.minute
 
     await next_draw()
     await keep_painted(document.element("canvas#marks"), map_width, pen => {
-      draw_procession(pen, play.game.streets, play.runs, play.minute)
+      draw_procession(pen, play.game.streets, saturday.runs, saturday.minute)
     })
   }
 

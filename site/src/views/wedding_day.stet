@@ -11,22 +11,24 @@ import ../rules/signings { Signing }
 import ../rules/timetable { Run, current_run }
 import ../rules/town { Shop }
 import ../rules/weddings { last_week }
+import ../saturday
 import ./words { pounds, street_names, tier_count }
 
 pub view WeddingDay(report: Report) {
   // The close view follows the player's cart, or a rival's if that stayed at home.
-  live followed = Shop.all.filter_map(shop => current_run(play.runs, shop, play.minute)).first()
+  live followed =
+    Shop.all.filter_map(shop => current_run(saturday.runs, shop, saturday.minute)).first()
 
   <h2 class="day">"Saturday’s weddings"</h2>
   <div class="scroller stack">
     if @followed is some(run) { <CloseUp run={run}/> }
     <ul class="bill arrivals">
-      for run in play.runs.sorted_by(listed => Int(listed.delivery.shop))
+      for run in saturday.runs.sorted_by(listed => Int(listed.delivery.shop))
           key run.delivery.wedding.venue {
         <Arrival run={run}/>
       }
     </ul>
-    if not play.are_carts_out {
+    if not saturday.are_carts_out {
       for (shop, investment) in report.investments key shop {
         <p class="news shop-{shop.name}">
           <b class="shop">{shop.label}</b> " {news(investment)}"
@@ -35,13 +37,13 @@ pub view WeddingDay(report: Report) {
     }
     if play.game.has_signings_ahead() {
       <div id="signings" class="stack" aria-live="polite">
-        if not play.are_carts_out { <SigningNews signings={report.signings}/> }
+        if not saturday.are_carts_out { <SigningNews signings={report.signings}/> }
       </div>
     }
   </div>
   <footer>
     <p role="status">
-      if play.are_carts_out {
+      if saturday.are_carts_out {
         "The carts are out."
       } else {
         "You earned {pounds(earnings_of(:you, report.deliveries))}."
@@ -50,10 +52,10 @@ pub view WeddingDay(report: Report) {
     // The second half of a double click on Skip ahead would otherwise close the report.
     <button
       autofocus
-      class.primary={not play.are_carts_out}
+      class.primary={not saturday.are_carts_out}
       on.click={if event.click_count < 2 { move_on() }}
     >
-      if play.are_carts_out {
+      if saturday.are_carts_out {
         "Skip ahead"
       } else if play.game.week == last_week {
         "See the results"
@@ -65,18 +67,18 @@ pub view WeddingDay(report: Report) {
 }
 
 fn move_on() {
-  if play.are_carts_out { play.hurry_carts() } else { play.leave_saturday() }
+  if saturday.are_carts_out { saturday.hurry_carts() } else { saturday.leave() }
 }
 
 view CloseUp(run: Run) {
-  live street = run.spot_at(play.game.streets, play.minute)?.street
+  live street = run.spot_at(play.game.streets, saturday.minute)?.street
 
   task paint {
-    restart on play.minute
+    restart on saturday.minute
 
     await next_draw()
     await keep_painted(document.element("canvas#close-up"), scene_width, pen => {
-      draw_close_up(pen, play.game.streets, run, play.minute)
+      draw_close_up(pen, play.game.streets, run, saturday.minute)
     })
   }
 
@@ -100,7 +102,7 @@ view CloseUp(run: Run) {
 }
 
 view Arrival(run: Run) {
-  live has_arrived = play.minute >= run.arrives()
+  live has_arrived = saturday.minute >= run.arrives()
 
   <li class="shop-{run.delivery.shop.name}">
     <p>
