@@ -4,13 +4,13 @@ import ./play
 import ./rules/weddings { last_week }
 import ./views/desk { Desk }
 import ./views/help { Help }
-import ./views/new_game { NewGame }
+import ./views/starting_over { NewGame }
 import ./views/town_map { TownMap }
 import ./views/words { pounds, season_name }
 
 // Whichever screen it's on, a season is only thrown away in answer to a question.
-claim never uses play.start_again except [NewGame]
-claim before play.play_again(_) { dialog.confirm returned true }
+claim never uses play.start_new_game except [NewGame]
+claim before play.start_rematch(_) { dialog.confirm returned true }
 
 view Page() {
   <main class="game light">

@@ -28,11 +28,18 @@ fn resume(season: History) {
   saturday.leave()
 }
 
-pub fn start_again(kind: Kind) { @save.switch_to(new_town(kind)) }
+// "New game" always lays a new town, for the kind of season that the player has chosen.
+pub fn start_new_game(kind: Kind) { @save.switch_to(new_town(kind)) }
 
-pub fn play_again(in_same_town: Bool) {
+pub type Rematch = same_town | new_town
+
+// A rematch follows the results, and is the same kind of season as the one that has ended.
+pub fn start_rematch(rematch: Rematch) {
   (seed, kind) = (@save.playing.seed, @save.playing.kind)
-  @save.switch_to(if in_same_town { new_season(seed, kind) } else { new_town(kind) })
+  match rematch {
+    :same_town => @save.switch_to(new_season(seed, kind))
+    :new_town => @save.switch_to(new_town(kind))
+  }
 }
 
 pub fn make(move: Move) -> ignorable Bool {

@@ -19,7 +19,7 @@ pub view Desk() {
     if saturday.shown is some(day) {
       <WeddingDay report={day.report}/>
     } else if play.game.is_over {
-      <Results on.again={ask_to_play_again(value)}/>
+      <Results/>
     } else {
       <Planner/>
     }
@@ -74,20 +74,4 @@ action send_cart() {
 
   // Another tab may have moved the game on while the question was open.
   if play.game.weddings == weddings { play.end_week() }
-}
-
-action ask_to_play_again(in_same_town: Bool) {
-  skip if running
-
-  finished = copy play.game
-  is_agreed = await dialog.confirm(
-    if in_same_town { "Replay this town?" } else { "Try a new town?" },
-    detail: "This season and its results will be lost.",
-    accept: "Start over",
-    decline: "Cancel",
-    is_destructive: true,
-  )
-
-  // Another tab may have begun a season while the question was open, and it wasn't about that one.
-  if is_agreed and play.game == finished { play.play_again(in_same_town) }
 }

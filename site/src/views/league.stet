@@ -6,6 +6,7 @@ import ../play
 import ../rules/honors { Rosette, has_won, standings }
 import ../rules/town { venues }
 import ./stable { CartPortrait }
+import ./starting_over { RematchButtons }
 import ./words { pounds }
 
 data VenueRow { venue: Text, bruno: Int, you: Int, odile: Int }
@@ -20,7 +21,7 @@ pub view League() {
   </div>
 }
 
-pub view Results(on.again: Bool) {
+pub view Results() {
   live winner = standings(play.game)[0].shop
   live yours = play.game.delivered.filter(delivery => delivery.shop == :you)
   live paved = play.game.streets.count(street => street.surface == :paved)
@@ -40,10 +41,7 @@ pub view Results(on.again: Bool) {
     <Rosettes/>
     <Standings/>
   </div>
-  <footer>
-    <button on.click={on.again(true)}>"Replay this town"</button>
-    <button class="primary" on.click={on.again(false)}>"Try a new town"</button>
-  </footer>
+  <footer><RematchButtons/></footer>
 }
 
 view Standings() {

@@ -1,6 +1,6 @@
-// Asks before a season is thrown away, and offers both kinds for the next.
+// The two ways to start over, "New game" and a rematch. Each asks before it throws a season away.
 import widgets/dialog
-import ../play
+import ../play { Rematch }
 import ../rules/game { Kind }
 import ./words { season_name }
 
@@ -8,7 +8,7 @@ pub view NewGame(on.close) {
   var chosen = play.game.kind
 
   fn start_over() {
-    play.start_again(@chosen)
+    play.start_new_game(@chosen)
     on.close()
   }
 
@@ -45,4 +45,30 @@ pub view NewGame(on.close) {
 table about(kind: Kind) -> Str {
   :friendly  => "You always have first pick of the weddings."
   :cutthroat => "From week 2, each rival signs a wedding first, if their cake beats yours."
+}
+
+pub view RematchButtons() {
+  <button on.click={ask_for_rematch(:same_town)}>{label_of(:same_town)}</button>
+  <button class="primary" on.click={ask_for_rematch(:new_town)}>{label_of(:new_town)}</button>
+}
+
+table label_of(rematch: Rematch) -> Str {
+  :same_town => "Replay this town"
+  :new_town  => "Try a new town"
+}
+
+action ask_for_rematch(rematch: Rematch) {
+  skip if running
+
+  finished = copy play.game
+  is_agreed = await dialog.confirm(
+    "{label_of(rematch)}?",
+    detail: "This season and its results will be lost.",
+    accept: "Start over",
+    decline: "Cancel",
+    is_destructive: true,
+  )
+
+  // Another tab may have begun a season while the question was open, and it wasn't about that one.
+  if is_agreed and play.game == finished { play.start_rematch(rematch) }
 }
