@@ -3,9 +3,8 @@ import ../play
 import ../rules/signings { best_cake, signer_at }
 import ../rules/town { Shop }
 import ../rules/weddings { Wedding }
-import ../selection
 import ./signing_forecast { SigningForecast }
-import ./wedding_list { Heading, Ladder, NeedsUpgrade, Obstacles, Terms, Way }
+import ./wedding_card { Journey, Ladder, Summary, WeddingCard }
 import ./words { tier_count }
 
 pub view Diary() {
@@ -16,39 +15,27 @@ pub view Diary() {
   if play.game.has_signings_ahead() { <SigningForecast signings={play.next_signings}/> }
   <ul class="weddings diary" aria-label="Next week’s weddings">
     for wedding in play.next_weddings {
-      is_open = selection.venue == wedding.venue
       signer = signer_at(wedding.venue, play.next_signings)
-      <li
-        class="shop-{(signer else Shop.you).name}"
-        class.open={is_open}
+      <WeddingCard
+        wedding={wedding}
+        summary={summary_today(wedding, signer)}
+        signer={signer}
         class.at-risk={signer is not none}
       >
-        <Heading wedding={wedding} terms={terms_today(wedding, signer)} is_open={is_open}/>
-        if is_open { <Prospects wedding={wedding}/> }
-      </li>
+        // There are no fees here, since the rivals will have changed them by next week.
+        <Ladder wedding={wedding}/>
+        <Journey/>
+      </WeddingCard>
     }
   </ul>
 }
 
-fn terms_today(wedding: Wedding, signer: Shop?) -> Terms {
+fn summary_today(wedding: Wedding, signer: Shop?) -> Summary {
   cake = best_cake(play.game.streets, play.game.you, wedding)
-  Terms {
+  Summary {
     tiers: cake?.tiers else 0,
     headline: cake.map(best => tier_count(best.tiers)),
     note: cake.map(best => "in {best.minutes} min") else "Out of reach",
     warning: signer.map(rival => "{rival.label} would sign"),
   }
-}
-
-// There are no fees here, since the rivals will have changed them by next week.
-view Prospects(wedding: Wedding) {
-  <div id="details" class="details" on.mount={Window.scroll_into_view("details")}>
-    <Ladder wedding={wedding}/>
-    match selection.advice {
-      some(:ready(delivery)) => <Way delivery={delivery}/>
-      some(:needs_paving(works)) => <Obstacles works={works}/>
-      some(:needs_upgrade) => <NeedsUpgrade/>
-      none => {}
-    }
-  </div>
 }

@@ -4,12 +4,10 @@ import ../play
 import ../rules/carts { Tiers }
 import ../rules/deliveries { Delivery }
 import ../rules/forecasts { Forecast, forecast }
-import ../rules/reach { Limit }
-import ../rules/roadworks { Roadworks }
 import ../rules/signings { best_cake }
-import ../rules/town { Shop }
 import ../rules/weddings { Contract, Wedding, grand_fee, last_week }
 import ../selection
+import ./wedding_card { Journey, Ladder, Summary, WeddingCard }
 import ./words { cake_words, pounds, tier_count }
 
 pub view WeddingList() {
@@ -22,24 +20,19 @@ pub view WeddingList() {
   }
   <ul class="weddings">
     for wedding in play.game.weddings {
-      is_open = selection.venue == wedding.venue
-      <li
-        class="shop-{(wedding.contract?.rival else Shop.you).name}"
-        class.open={is_open}
+      <WeddingCard
+        wedding={wedding}
+        summary={summary_of(wedding)}
+        signer={wedding.contract?.rival}
         class.booked={wedding.booking is not none}
         class.signed={wedding.contract is not none}
       >
-        <Heading wedding={wedding} terms={terms_for(wedding)} is_open={is_open}/>
-        if is_open {
-          <div id="details" class="details" on.mount={Window.scroll_into_view("details")}>
-            if wedding.contract is some(contract) {
-              <Signed wedding={wedding} contract={contract}/>
-            } else {
-              <Details wedding={wedding}/>
-            }
-          </div>
+        if wedding.contract is some(contract) {
+          <Signed wedding={wedding} contract={contract}/>
+        } else {
+          <Details wedding={wedding}/>
         }
-      </li>
+      </WeddingCard>
     }
   </ul>
   if play.game.week < last_week {
@@ -51,64 +44,28 @@ pub view WeddingList() {
   }
 }
 
-pub view Heading(wedding: Wedding, terms: Terms, is_open: Bool) {
-  live request = "{wedding.venue.label}, wants {tier_count(wedding.wish)}"
-
-  <button
-    class="plain heading"
-    aria-label="{wedding.couple}, {@request}, {terms.spoken()}"
-    aria-expanded={is_open}
-    on.click={
-      if is_open { selection.close_wedding() } else { selection.open_wedding(wedding.venue) }
-    }
-  >
-    <span class="cake" aria-hidden="true">
-      for tier in reverse 0..wedding.wish {
-        <span class.iced={tier < terms.tiers} style.width="{36 - 4 * tier}px"></span>
-      }
-    </span>
-    <span class="who">
-      <b>{wedding.couple}</b>
-      <small>"{wedding.venue.label} · wants {wedding.wish}"</small>
-      if terms.warning is some(warning) { <strong class="shop">{warning}</strong> }
-    </span>
-    <span class="best">
-      if terms.headline is some(headline) { <b>{headline}</b> }
-      <small>{terms.note}</small>
-    </span>
-  </button>
-}
-
-// A wedding's button shows these, and its label says them too.
-pub data Terms { tiers: Limit, headline: Text?, note: Text, warning: Text? = none }
-
-fn terms_for(wedding: Wedding) -> Terms {
+fn summary_of(wedding: Wedding) -> Summary {
   if wedding.contract is some(contract) {
     note = "signed {tier_count(contract.tiers)}"
-    return Terms { tiers: contract.tiers, headline: contract.rival.label, note }
+    return Summary { tiers: contract.tiers, headline: contract.rival.label, note }
   }
 
   offer = play.survey.offer(:you, wedding)
   if wedding.booking is some(booking) {
     taller = if offer > booking.tiers { ", could be {offer}" } else { "" }
-    return Terms {
+    return Summary {
       tiers: booking.tiers,
       headline: pounds(booking.fee),
       note: "Booked {booking.tiers}{taller}",
     }
   }
 
-  tiers = Tiers.of(offer) else return Terms { tiers: 0, headline: none, note: "Out of reach" }
-  Terms {
+  tiers = Tiers.of(offer) else return Summary { tiers: 0, headline: none, note: "Out of reach" }
+  Summary {
     tiers,
     headline: pounds(play.survey.fee(wedding, tiers)),
     note: "for {tier_count(tiers)}",
   }
-}
-
-fn Terms.spoken(self) -> Text {
-  said = @headline.map(headline => "{headline} {@note}") else @note
-  @warning.map(warning => "{said}, {warning}") else said
 }
 
 view Signed(wedding: Wedding, contract: Contract) {
@@ -126,40 +83,12 @@ view Signed(wedding: Wedding, contract: Contract) {
 view Details(wedding: Wedding) {
   <Ladder wedding={wedding} shows_fees/>
   <Competition wedding={wedding}/>
-  match selection.advice {
-    some(:ready(delivery)) => <Quote wedding={wedding} delivery={delivery}/>
-    some(:needs_paving(works)) => <Obstacles works={works}/>
-    some(:needs_upgrade) => <NeedsUpgrade/>
-    none => {}
-  }
+  <Journey>
+    view when_ready(delivery) { <Quote wedding={wedding} delivery={delivery}/> }
+  </Journey>
   if wedding.booking is not none {
     <button on.click={play.make(:cancel(wedding.venue))}>"Cancel the booking"</button>
   }
-}
-
-pub view Ladder(wedding: Wedding, shows_fees: Bool = false) {
-  live limit = play.survey.you.at(wedding.venue)
-
-  <div class="ladder" role="group" aria-label="Height of the cake">
-    for tiers in 1..=wedding.wish {
-      if wedding.offer(tiers) == 0 { continue }
-      is_locked = tiers > @limit
-      fee: Text? = if shows_fees { pounds(forecast(play.game, wedding, tiers).fee) } else { none }
-      offer = fee.map(shown => "{tier_count(tiers)}, {shown}") else tier_count(tiers)
-      <button
-        class.locked={is_locked}
-        aria-label={offer + if is_locked { ", locked" } else { "" }}
-        aria-pressed={tiers == selection.tiers}
-        on.click={selection.consider(tiers)}
-      >
-        <b>
-          "{tiers}"
-          if is_locked { <Icon name={icons.lock}/> }
-        </b>
-        if fee is some(shown) { <small>{shown}</small> }
-      </button>
-    }
-  </div>
 }
 
 view Competition(wedding: Wedding) {
@@ -191,14 +120,7 @@ fn explain(shown: Forecast) -> Text {
   }
 }
 
-pub view Way(delivery: Delivery) {
-  live way = delivery.route.map(id => play.game.streets[id].name).join(" → ")
-
-  <p class="route"><b>"{delivery.minutes} min"</b> " by {@way}"</p>
-}
-
 view Quote(wedding: Wedding, delivery: Delivery) {
-  <Way delivery={delivery}/>
   <p class="earnings">
     "{pounds(delivery.fee)} fee + {pounds(delivery.tip())} tip for speed"
     if delivery.drivers_cut() > 0 { " − {pounds(delivery.drivers_cut())} for the driver" }
@@ -215,24 +137,4 @@ view Quote(wedding: Wedding, delivery: Delivery) {
     // This keeps the button's place, so that a double click doesn't land on Cancel.
     <p class="confirmed"><Icon name={icons.check}/>"Booked for Saturday"</p>
   }
-}
-
-pub view NeedsUpgrade() {
-  <p class="obstacles">
-    "Even a paved street is too rough for this cake. Your cart needs springs or a steadier driver."
-  </p>
-}
-
-pub view Obstacles(works: Roadworks) {
-  <div class="obstacles">
-    <p>
-      "Every route is too rough for {tier_count(selection.tiers)}. "
-      "The cheapest cure, before any rival’s share, is {pounds(works.price)} of paving:"
-    </p>
-    for id in works.too_rough {
-      <button class="small" on.click={selection.choose_street(id)}>
-        {play.game.streets[id].name}
-      </button>
-    }
-  </div>
 }
