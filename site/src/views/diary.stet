@@ -3,7 +3,7 @@ import ../play
 import ../rules/signings { best_cake, signer_at }
 import ../rules/town { Shop }
 import ../rules/weddings { Wedding }
-import ./signing_forecast { SigningForecast }
+import ./signing_reports { SigningForecast }
 import ./wedding_card { Journey, Ladder, Summary, WeddingCard }
 import ./words { tier_count }
 

@@ -16,7 +16,7 @@ pub view FavorsOwed() {
   </p>
 }
 
-pub view TermsChooser() {
+pub view PavingTerms() {
   <div class="terms" role="group" aria-label="Terms" aria-describedby="favors">
     <button aria-pressed={selection.asked is none} on.click={selection.ask(none)}>
       "Usual terms"

@@ -9,8 +9,8 @@ import ../rules/history { Move }
 import ../rules/signings { Signing }
 import ../rules/town { Shop }
 import ../selection
-import ./favors { FavorsOwed, Reply, TermsChooser }
-import ./signing_forecast { SigningForecast }
+import ./favors { FavorsOwed, Reply, PavingTerms }
+import ./signing_reports { SigningForecast }
 import ./words { pounds, tier_count }
 
 pub view PavingOffice() {
@@ -104,7 +104,7 @@ view Estimate(id: Int) {
     <Share id={id} shop={:odile} amount={@bill.odile}/>
     <Share id={id} shop={:you} amount={@bill.you}/>
   </ul>
-  if not play.game.debtors.is_empty() { <TermsChooser/> }
+  if not play.game.debtors.is_empty() { <PavingTerms/> }
 
   // A screen reader reads all of this out whenever the terms change.
   <div class="outcome" role="status">

@@ -7,12 +7,12 @@ import ../play
 import ../rules/deliveries { earnings_of }
 import ../rules/game { Report }
 import ../rules/rivals { Investment }
-import ../rules/signings { Signing }
 import ../rules/timetable { Run, current_run }
 import ../rules/town { Shop }
 import ../rules/weddings { last_week }
 import ../saturday
-import ./words { pounds, street_names, tier_count }
+import ./signing_reports { SigningNews }
+import ./words { pounds, tier_count }
 
 pub view WeddingDay(report: Report) {
   // The close view follows the player's cart, or a rival's if that stayed at home.
@@ -111,33 +111,6 @@ view Arrival(run: Run) {
     </p>
     if @has_arrived { <b>{pounds(run.delivery.earnings())}</b> } else { <small>"…"</small> }
   </li>
-}
-
-view SigningNews(signings: [Signing]) {
-  <h3 on.mount={Window.scroll_into_view("signings")}>"Signed for week {play.game.week + 1}"</h3>
-  for signing in signings key signing.theirs.shop {
-    <p class="news signing shop-{signing.theirs.shop.name}">
-      <b class="shop">{signing.theirs.shop.label}</b> " {signing_news(signing)}"
-    </p>
-  }
-  for rival in town.rivals {
-    if signings.any(signing => signing.theirs.shop == rival) { continue }
-    <p class="news signing shop-{rival.name}">
-      <b class="shop">{rival.label}</b> " signs nothing."
-    </p>
-  }
-}
-
-fn signing_news(signing: Signing) -> Text {
-  (theirs, wedding) = (signing.theirs, signing.theirs.wedding)
-  paving = if signing.paved.is_empty() {
-    "paves nothing"
-  } else {
-    "pays {pounds(signing.bill)} to pave {street_names(play.game.streets, signing.paved)}"
-  }
-
-  "signs {wedding.couple} at the {wedding.venue.label}, "
-    + "{tier_count(theirs.tiers)} for {pounds(theirs.fee)}, and {paving}."
 }
 
 fn news(investment: Investment) -> Text {
