@@ -1,7 +1,7 @@
 // What the page tests share. Most play in town 2, whose streets their figures are worked out from.
 import json
 import test_tabs { BrowserTab, css, open_blank_tab, role }
-import ./drawing/geometry { Point, balloon_position, curve_of, map_width, position }
+import ./drawing/geometry { Point, curve_of, heart_position, map_width, position }
 import ./rules/fixtures { street_id }
 import ./rules/game { Kind }
 import ./rules/history { History, Move, new_season }
@@ -44,7 +44,7 @@ pub fn ground(tab: BrowserTab, address: Address) -> Text {
 }
 
 pub fn heart(tab: BrowserTab, venue: Address) -> Text {
-  color(tab, "#marks", balloon_position(venue).plus(-11.0, -6.0))
+  color(tab, "#marks", heart_position(venue).plus(-11.0, -6.0))
 }
 
 pub fn purse(tab: BrowserTab) -> Text { tab.texts(css(".purse dd")).join("") }

@@ -20,8 +20,8 @@ pub fn Point.toward(self, other: Point, fraction: F64) -> Point {
 
 pub fn position(address: Address) -> Point { Point(F64(address.x), F64(address.y)) }
 
-// A balloon floats to the right of its venue, unless it would hide a street there.
-pub fn balloon_position(venue: Address) -> Point {
+// A heart floats to the right of its venue, unless it would hide a street there.
+pub fn heart_position(venue: Address) -> Point {
   is_on_left = venue is :belfry | :dairy | :guildhall | :market | :windmill | :tithe_barn
     | :orangery | :wine_press | :old_baths
   position(venue).plus(if is_on_left { -38.0 } else { 38.0 }, -44.0)

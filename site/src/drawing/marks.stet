@@ -6,16 +6,14 @@ import ../rules/paving { with_paved }
 import ../rules/streets { Street }
 import ../rules/town { Address, Shop, venues }
 import ../rules/weddings { Wedding }
-import ./geometry { Point, balloon_position, curve_of, pearls_along, position }
+import ./geometry { Point, curve_of, heart_position, pearls_along, position }
 import ./shading { color_of }
-import ./shapes {
-  Pen, box, cream, disc, figure, fill, gold, ink, line, outline, placed, polygon, tag,
-}
+import ./shapes { Pen, cream, disc, figure, fill, gold, ink, line, outline, placed, polygon, tag }
 import ./town_picture { draw_name }
 
-// A balloon shows how many tiers the couple wants, and turns green once they're booked. A signed
+// A heart shows how many tiers the couple wants, and turns green once they're booked. A signed
 // one has its rival's color and height.
-pub fn draw_balloon(pen: Pen, wedding: Wedding, is_raised: Bool) {
+pub fn draw_heart(pen: Pen, wedding: Wedding, is_raised: Bool) {
   claim figure.calls.size == 1
   claim before figure(_, _, text, _, _, _) {
     if wedding.booking is some(booking) {
@@ -27,20 +25,20 @@ pub fn draw_balloon(pen: Pen, wedding: Wedding, is_raised: Bool) {
     }
   }
 
-  draw_heart(pen, wedding.venue, is_raised, () => {
-    fill(pen, balloon_color(wedding))
+  tie_heart(pen, wedding.venue, is_raised, () => {
+    fill(pen, heart_color(wedding))
     outline(pen, ink, 1.3)
     tiers = wedding.booking?.tiers else wedding.contract?.tiers else wedding.wish
     figure(pen, "white", "{tiers}", 0.0, 0.0, 18)
   })
 }
 
-// Next week's balloons are only penciled in.
-pub fn draw_diary_balloon(pen: Pen, wedding: Wedding, is_raised: Bool) {
+// Next week's hearts are only penciled in.
+pub fn draw_diary_heart(pen: Pen, wedding: Wedding, is_raised: Bool) {
   claim figure.calls.size == 1
   claim before figure(_, _, text, _, _, _) { text == "{wedding.wish}" }
 
-  draw_heart(pen, wedding.venue, is_raised, () => {
+  tie_heart(pen, wedding.venue, is_raised, () => {
     fill(pen, cream)
     pen.set_line_dash([3.0, 4.5])
     outline(pen, ink, 2.4)
@@ -50,8 +48,8 @@ pub fn draw_diary_balloon(pen: Pen, wedding: Wedding, is_raised: Bool) {
 }
 
 // Ties a heart to a venue, for `decorate` to fill in.
-fn draw_heart(pen: Pen, venue: Address, is_raised: Bool, decorate: fn()) {
-  at = balloon_position(venue)
+fn tie_heart(pen: Pen, venue: Address, is_raised: Bool, decorate: fn()) {
+  at = heart_position(venue)
   knot = at.toward(position(venue), 0.5)
   line(pen, ink, 1.0, [(at.x, at.y + 16.0), (knot.x, knot.y + 12.0)])
   placed(pen, at, scale: if is_raised { 1.3 } else { 1.0 }, () => {
@@ -64,14 +62,14 @@ fn draw_heart(pen: Pen, venue: Address, is_raised: Bool, decorate: fn()) {
   })
 }
 
-fn balloon_color(wedding: Wedding) -> Str {
+fn heart_color(wedding: Wedding) -> Str {
   if wedding.contract is some(contract) { return color_of(contract.rival) }
   if wedding.booking is none { "#e8364f" } else { "#3d8d55" }
 }
 
 // Blue and violet are alike to some eyes, so a rival's heart has their name over it too.
 pub fn draw_signature(pen: Pen, venue: Address, rival: Shop, text: Str) {
-  placed(pen, balloon_position(venue).plus(0.0, -27.0), scale: 0.8, () => {
+  placed(pen, heart_position(venue).plus(0.0, -27.0), scale: 0.8, () => {
     tag(pen, color_of(rival), text, Point(0.0, 0.0))
   })
 }

@@ -2,16 +2,16 @@
 import ../rules/game { Game }
 import ../rules/town { Address }
 import ../rules/weddings { Wedding }
-import ./geometry { Point, balloon_position, curve_of, position }
+import ./geometry { Point, curve_of, heart_position, position }
 
 pub type Target = wedding(Address) | street(Int)
 
-// `weddings` are those whose balloons are on show.
+// `weddings` are those whose hearts are on show.
 pub fn target_at(game: Game, weddings: [Wedding], point: Point) -> Target? {
   if game.is_over { return none }
   for wedding in weddings {
-    is_on_balloon = balloon_position(wedding.venue).distance(point) < 24.0
-    if is_on_balloon or is_on_landmark(wedding.venue, point) { return :wedding(wedding.venue) }
+    is_on_heart = heart_position(wedding.venue).distance(point) < 24.0
+    if is_on_heart or is_on_landmark(wedding.venue, point) { return :wedding(wedding.venue) }
   }
 
   // Several streets meet under a landmark, so there's no telling which was meant.

@@ -5,6 +5,6 @@ test "the middle of every street can be clicked, wherever the weddings are" {
   for id, street in game.streets {
     middle = curve_of(street).at(0.5)
     expect target_at(game, game.weddings, middle) == :street(id)
-    expect venues.filter(venue => balloon_position(venue).distance(middle) < 24.0) == []
+    expect venues.filter(venue => heart_position(venue).distance(middle) < 24.0) == []
   }
 }

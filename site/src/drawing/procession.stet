@@ -4,8 +4,8 @@ import ../rules/streets { Street }
 import ../rules/timetable { Run, cheering_minutes, current_run }
 import ../rules/town { Shop }
 import ./cart_picture { Ride, draw_cake, draw_cart }
-import ./geometry { Point, balloon_position, curve_of, map_height, map_width }
-import ./marks { draw_balloon, draw_route }
+import ./geometry { Point, curve_of, heart_position, map_height, map_width }
+import ./marks { draw_heart, draw_route }
 import ./shapes { Pen, box, gold, placed }
 import ./street_scene { draw_street_scene }
 
@@ -32,8 +32,8 @@ pub fn draw_procession(pen: Pen, streets: [Street], runs: [Run], minute: F64) {
 
 fn draw_venue(pen: Pen, run: Run, minute: F64) {
   delivery = run.delivery
-  if minute < run.arrives() { return draw_balloon(pen, delivery.wedding, false) }
-  at = balloon_position(delivery.wedding.venue)
+  if minute < run.arrives() { return draw_heart(pen, delivery.wedding, false) }
+  at = heart_position(delivery.wedding.venue)
   placed(
     pen,
     at.plus(0.0, 40.0),

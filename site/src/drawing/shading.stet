@@ -4,7 +4,7 @@ import ../rules/quotes { Survey }
 import ../rules/reach { Limit, Reach }
 import ../rules/town { Address, Shop }
 import ./geometry { Point, limit_position, plot_of, position }
-import ./shapes { Pen, blob, cream, disc, figure, ink, outline }
+import ./shapes { Pen, blob, disc, figure, ink, outline }
 
 // Each shop's shades run from plain sponge, for one tier, to its own icing, for seven. The tall
 // ones cover the map late in a season, so they're dusty, and differ by hue as well as by depth.

@@ -1,4 +1,4 @@
-// The whole town, which is only painted again when a street or a limit changes.
+// The whole town, with every shop's limits and one shop's shading. Marks and carts go over it.
 import browser
 import ../rules/quotes { Survey }
 import ../rules/streets { Street }

@@ -1,7 +1,7 @@
 // What paving a street does for each shop, what it costs, and who pays.
 import ./bakeries { Bakery, Pounds }
-import ./carts { Cart, Tiers }
-import ./reach { Trip, arrives_whole, is_possible, reach_from }
+import ./carts { Tiers }
+import ./reach { Trip, arrives_whole, is_possible }
 import ./routes { Route, leads }
 import ./streets { Street }
 import ./town { Address, venues }

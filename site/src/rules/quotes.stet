@@ -2,7 +2,7 @@
 import ./bakeries { Pounds }
 import ./carts { Tiers }
 import ./reach { Limit, Reach }
-import ./town { Shop, rivals }
+import ./town { Shop }
 import ./weddings { Booking, Wedding, would_take }
 
 // Every shop's reach, over the same streets.

@@ -1,5 +1,5 @@
-// The five rules of signing, written out again from the ticket with a route search of their own,
-// and compared with whole seasons of random moves.
+// The README's five rules of signing, written out again with a route search of their own, and
+// compared with whole seasons of random moves.
 import random
 import ./bakeries { Bakery }
 import ./fixtures { play_at_random }

@@ -1,5 +1,5 @@
 import test_tabs { BrowserTab, css, open_tab }
-import ../drawing/geometry { balloon_position }
+import ../drawing/geometry { heart_position }
 import ../helpers {
   choose_street, click_map, color, heart, height_of, middle_of, open_game, pave, purse,
   skip_to_report, wedding_of,
@@ -53,13 +53,13 @@ test "a wedding in the diary shows its route or what's in the way, and can't be 
 test "the map shows one week's hearts at a time, and a venue in both opens the one on show" {
   tab = open_game()
   expect heart(tab, :opera) == "#e8364f" and heart(tab, :belfry) == "clear"
-  click_map(tab, balloon_position(:dairy))
+  click_map(tab, heart_position(:dairy))
   expect tab.texts(css(".open .who b")) == ["Bea & Jude"] and tab.count(css(".map-notice p")) == 0
 
   tab.click("Diary")
   expect tab.texts(css(".map-notice")) == ["Next week’s weddings"] and tab.count(css(".open")) == 0
   expect heart(tab, :opera) == "clear" and heart(tab, :belfry) == "#fffaf0"
-  click_map(tab, balloon_position(:dairy))
+  click_map(tab, heart_position(:dairy))
   expect tab.texts(css(".diary .open .who b")) == ["Lena & Otto"]
 
   tab.click("Weddings")
@@ -86,7 +86,7 @@ fn forecast(tab: BrowserTab) -> List<Text> { tab.texts(css(".forecast p")) }
 fn signed(tab: BrowserTab) -> List<Text> { tab.texts(css(".signed .who b, .signed .best > *")) }
 
 fn name_tag(tab: BrowserTab, venue: Address) -> Text {
-  color(tab, "#marks", balloon_position(venue).plus(0.0, -34.5))
+  color(tab, "#marks", heart_position(venue).plus(0.0, -34.5))
 }
 
 const at_the_dairy = "Lena & Otto at the Dairy, with 4 tiers in 4 minutes and no paving, "

@@ -3,7 +3,7 @@ import browser
 import extra/zoomable { Zoomable }
 import ../drawing/geometry { Curve, Point, map_width }
 import ../drawing/marks {
-  draw_advice, draw_balloon, draw_diary_balloon, draw_proposal, draw_signature, draw_street_name,
+  draw_advice, draw_diary_heart, draw_heart, draw_proposal, draw_signature, draw_street_name,
 }
 import ../drawing/picking { Target, target_at }
 import ../drawing/procession { draw_procession }
@@ -122,11 +122,11 @@ fn draw_marks(pen: Pen, hovered: Target?) {
   for wedding in selection.weddings {
     is_raised = selection.venue == wedding.venue or hovered == :wedding(wedding.venue)
     if selection.is_looking_ahead {
-      draw_diary_balloon(pen, wedding, is_raised)
+      draw_diary_heart(pen, wedding, is_raised)
       rival = signer_at(wedding.venue, play.next_signings) else continue
       draw_signature(pen, wedding.venue, rival, "{rival.label}?")
     } else {
-      draw_balloon(pen, wedding, is_raised)
+      draw_heart(pen, wedding, is_raised)
       rival = wedding.contract?.rival else continue
       draw_signature(pen, wedding.venue, rival, rival.label)
     }

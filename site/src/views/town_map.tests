@@ -1,20 +1,19 @@
 import test_tabs { css }
-import ../drawing/geometry { balloon_position, position }
+import ../drawing/geometry { heart_position, position }
 import ../helpers {
-  click_map, color, colors, height_of, middle_of, open_game, point_on_map, skip_to_report,
+  click_map, color, colors, heart, height_of, middle_of, open_game, point_on_map, skip_to_report,
   wedding_of,
 }
 
 with test_tabs
 
-test "a balloon opens its wedding, and turns green when that's booked" {
+test "a heart opens its wedding, and turns green when that's booked" {
   tab = open_game()
-  lobe = balloon_position(:opera).plus(-11.0, -6.0)
-  expect color(tab, "#marks", lobe) == "#e8364f"
-  click_map(tab, lobe)
+  expect heart(tab, :opera) == "#e8364f"
+  click_map(tab, heart_position(:opera).plus(-11.0, -6.0))
   expect tab.texts(css(".open .who b")) == ["Kit & Dara"]
   tab.click("Book 2 tiers")
-  expect color(tab, "#marks", lobe) == "#3d8d55"
+  expect heart(tab, :opera) == "#3d8d55"
 }
 
 test "the route that's drawn follows the height of the cake" {
